@@ -23,7 +23,7 @@ spec fn disagree(a: Reading, b: Reading) -> Bool {
   a.start == b.start and a.revision == b.revision and a.wh != b.wh
 }
 
-spec fn has_conflict(rows: [Row]) -> Bool {
+pub spec fn has_conflict(rows: [Row]) -> Bool {
   any a in rows {
     is_latest(a.reading, rows) and any b in rows { disagree(a.reading, b.reading) }
   }
@@ -38,7 +38,7 @@ spec fn explains(kept: Entry, entry: Entry) -> Bool {
   }
 }
 
-spec fn counts_nothing_twice(entries: [Entry]) -> Bool {
+pub spec fn counts_nothing_twice(entries: [Entry]) -> Bool {
   every i, a in entries {
     every j, b in entries {
       if a.fate is :kept and b.fate is :kept and i != j {

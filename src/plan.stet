@@ -1,0 +1,67 @@
+// Decides whether a meter's month closes, and with which rows.
+import time { YearMonth }
+import ./calendar { Readiness, Schedule }
+import ./readings { Row }
+import ./resolution { Conflict, Entry }
+
+pub type Decision = close(List<Entry>) | wait | hold(List<Conflict>)
+
+// `half_hours` is how many of the month's half hours have a reading.
+pub data Plan { half_hours: Size, readiness: Readiness, decision: Decision }
+
+// An original can outlast a run, as one that crosses into an open month does, so a row that's
+// recorded may be delivered again. It's still one row. The recorded rows come first within a half
+// hour, so a later copy never takes the place of the row that was kept.
+fn merge(recorded: [Row], delivered: [Row]) -> List<Row> {
+  claim every row in recorded { result.has(row) }
+  claim every row in delivered { result.has(row) }
+  claim every row in result { recorded.has(row) or delivered.has(row) }
+  claim every i, a in result {
+    every j, b in result { i == j or a != b }
+  }
+
+  var rows = Set.of(recorded)
+  rows.extend(delivered)
+  rows.keys().sorted_by(row => row.reading.start)
+}
+
+spec fn has_entry(entries: [Entry], row: Row) -> Bool {
+  any entry in entries { entry.row == row }
+}
+
+// `recorded` are the rows that the archive has for this meter and month, and `delivered` the rows
+// that the inbox has.
+pub fn plan_month(month: YearMonth, recorded: [Row], delivered: [Row], schedule: Schedule) -> Plan {
+  spec merged = merge(recorded, delivered)
+  claim result.readiness == schedule.readiness(month, result.half_hours)
+  claim (result.decision is :hold(_)) == resolution.has_conflict(merged)
+  claim (result.decision is :close(_))
+    == (result.readiness is :complete | :waited_out and not resolution.has_conflict(merged))
+
+  // Closing a month again forgets nothing that was recorded, and invents nothing.
+  claim if result.decision is :close(entries) {
+    (every row in recorded { has_entry(entries, row) })
+      and (every row in delivered { has_entry(entries, row) })
+      and (every entry in entries { recorded.has(entry.row) or delivered.has(entry.row) })
+  }
+
+  claim if result.decision is :close(entries) {
+    resolution.counts_nothing_twice(entries) and every i, a in entries {
+      every j, b in entries { i == j or a.row != b.row }
+    }
+  }
+
+  rows = merge(recorded, delivered)
+  half_hours = Set.of(rows.map(row => row.reading.start)).size
+  readiness = schedule.readiness(month, half_hours)
+  entries = resolution.resolve(rows) catch unresolved {
+    return Plan { half_hours, readiness, decision: :hold(unresolved.conflicts) }
+  }
+
+  decision: Decision = match readiness {
+    :complete | :waited_out => :close(entries)
+    :not_over | :waiting(_) => :wait
+  }
+
+  Plan { half_hours, readiness, decision }
+}
