@@ -1,0 +1,65 @@
+import system { FakeDisk }
+import time { YearMonth }
+
+with Fs, Disk, FileInfo, FileControl = FakeDisk.new()
+
+const key = MeterMonth { month: YearMonth { year: 2026, month: 11 }, meter: "a" }
+const ledger_path = "archive/ledgers/2026-11/a.csv"
+const monthly_path = "archive/2026-11/a.csv"
+
+const ledger_text = """
+  meter,start,revision,wh,fate,source,line
+  a,2026-11-01T00:00:00+09:00,1,5,superseded,1.csv,2
+  a,2026-11-01T00:00:00+09:00,2,6,kept,2.csv,2
+
+  """
+
+const monthly_text = "meter,start,revision,wh\na,2026-11-01T00:00:00+09:00,2,6\n"
+
+fn archive_with(ledger_contents: Str?, monthly_contents: Str?) -> io.Folder {
+  if ledger_contents is some(text) { Fs.write_file(ledger_path, text) }
+  if monthly_contents is some(text) { Fs.write_file(monthly_path, text) }
+  io.Folder.open_or_create("archive")
+}
+
+fn complaint(folder: io.Folder) -> Text {
+  _ = recorded_rows(folder, key) catch e { return "{e}" }
+  "accepted"
+}
+
+test "a month that was never closed has no rows" {
+  expect recorded_rows(archive_with(none, none), key).is_empty()
+}
+
+test "the ledger counts, even if the monthly file is behind it or missing" {
+  folder = archive_with(ledger_text, each(monthly_text, monthly_text.replace("2,6", "1,5"), none))
+  expect recorded_rows(folder, key).map(row => row.source) == ["1.csv", "2.csv"]
+}
+
+test "a monthly file that was edited, or has lost its ledger, is damage" {
+  folder = if each(true, false) {
+    archive_with(ledger_text, monthly_text.replace("2,6", "2,60"))
+  } else {
+    archive_with(none, monthly_text)
+  }
+
+  expect complaint(folder) == "{monthly_path}: line 2: the ledger doesn't have this reading"
+}
+
+test "a ledger that was edited is damage" {
+  (before, after, problem) = each(
+    ("superseded", "kept", "its fates don't follow from its rows"),
+    (",1,5,", ",2,5,", "its fates don't follow from its rows"),
+    ("\na,", "\nA,", "it has rows of another meter or month"),
+    ("2.csv,2\n", "2.csv,2", "line 3: the line has no ending, so the file may be cut off"),
+  )
+
+  folder = archive_with(ledger_text.replace(before, after), monthly_text)
+  expect complaint(folder) == "{ledger_path}: {problem}"
+}
+
+test "a ledger that can't be read isn't taken for an empty one" {
+  folder = archive_with(ledger_text, none)
+  Fs.denied = [ledger_path]
+  expect recorded_rows(folder, key) fails io.Error { reason: :denied, .. }
+}
