@@ -1,0 +1,68 @@
+// Takes every month that has rows in the inbox through a run.
+import io
+import ./archive
+import ./calendar { Readiness, Schedule }
+import ./inbox { Original }
+import ./plan { Plan, plan_month }
+import ./readings { MeterMonth, Row }
+import ./resolution { Conflict, Totals }
+
+pub type State = closed(Totals) | open | conflicted(List<Conflict>)
+pub data Month { half_hours: Size, readiness: Readiness, state: State }
+
+// What a run did, or in a preview would do. A month that failed is among the problems instead.
+pub data Outcome {
+  months: Map<MeterMonth, Month>,
+  originals: List<Original>,
+  problems: List<Text>,
+  other_files: Int,
+}
+
+// Returns the first of an original's months that didn't close, and so keeps it in the inbox.
+pub fn Outcome.open_month_of(self, original: Original) -> MeterMonth? {
+  original.months.first_where(key => @months.get(key)?.state is not some(:closed(_)))
+}
+
+pub fn Outcome.needs_attention(self) -> Bool {
+  not @problems.is_empty() or @months.any((_, month) => month.state is :conflicted(_))
+}
+
+fn summarize(plan: Plan) -> Month {
+  state: State = match plan.decision {
+    :close(entries) => :closed(resolution.totals(entries))
+    :wait => :open
+    :hold(conflicts) => :conflicted(conflicts)
+  }
+
+  Month { half_hours: plan.half_hours, readiness: plan.readiness, state }
+}
+
+// A month that fails doesn't stop the others.
+fn settle_months(
+  deliveries: io.Folder,
+  settle: fn(MeterMonth, [Row]) -> Month fails io.Error | archive.Damaged,
+) -> Outcome {
+  inbox.Contents { originals, rows, problems, other_files } = inbox.scan(deliveries)
+  var outcome = Outcome { months: Map(), originals, problems, other_files }
+  for key in rows.keys().sorted() {
+    outcome.months[key] = settle(key, rows[key]) catch failure {
+      reason = match failure {
+        archive.Damaged(e) => e.text()
+        io.Error(e) => e.unquoted()
+      }
+
+      outcome.problems.push("{key.meter} {key.month} can't be closed: {reason}")
+      continue
+    }
+  }
+
+  outcome
+}
+
+// `monthly_files` is none if there's no archive yet.
+pub fn preview(deliveries: io.Folder, monthly_files: io.Folder?, schedule: Schedule) -> Outcome {
+  settle_months(deliveries, (key, delivered) => {
+    recorded = if monthly_files is some(folder) { archive.recorded_rows(folder, key) } else { [] }
+    summarize(plan_month(key.month, recorded, delivered, schedule))
+  })
+}

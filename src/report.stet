@@ -1,0 +1,107 @@
+// Puts a run's outcome into words.
+import io
+import printf
+import ./archive
+import ./calendar { Readiness }
+import ./compaction { Month, Outcome }
+import ./inbox { Original }
+import ./readings { MeterMonth, Row }
+import ./resolution { Conflict, Tally }
+
+// File names come from the roofs, so they mustn't be able to start a line or steer a terminal.
+fn line(text: Str) -> Text { "{printf.replace_control_chars(text)}\n" }
+
+fn readiness_text(readiness: Readiness) -> Text {
+  match readiness {
+    :complete => "complete"
+    :waited_out => "past its waiting period"
+    :not_over => "the month isn't over"
+    :waiting(days_left) => "waiting {days_left.with_noun("more day")}"
+  }
+}
+
+fn heading(key: MeterMonth, month: Month) -> Text {
+  verdict = match month.state {
+    :closed(_) => "would close, {readiness_text(month.readiness)}"
+    :open => "open, {readiness_text(month.readiness)}"
+    :conflicted(conflicts) => "held open by {conflicts.size.with_noun("conflict")}"
+  }
+
+  expected = calendar.half_hours_in(key.month).with_commas()
+  "{key.meter} {key.month}: {verdict} ({month.half_hours.with_commas()} of {expected} half hours)"
+}
+
+fn tally_text(tally: Tally) -> Text {
+  "{tally.rows.with_noun("row")}, {tally.wh.text().with_commas()} Wh"
+}
+
+fn row_text(row: Row) -> Text {
+  "{row.reading.wh.with_commas()} Wh in {row.source} line {row.line}"
+}
+
+fn conflict_text(conflict: Conflict) -> Text {
+  reading = conflict.first.reading
+  "{reading.start.text()} revision {reading.revision}: "
+    + "{row_text(conflict.first)}, but {row_text(conflict.second)}"
+}
+
+fn original_text(outcome: Outcome, original: Original) -> Text {
+  if outcome.open_month_of(original) is some(key) {
+    "leaves        {original.name}, until {key.meter} {key.month} closes"
+  } else {
+    "replaces      {original.name}"
+  }
+}
+
+fn details(key: MeterMonth, month: Month) -> List<Text> {
+  match month.state {
+    :closed(totals) => [
+      "monthly file  {archive.monthly_name(key)}",
+      "kept          {tally_text(totals.kept)}",
+      "repeated      {tally_text(totals.repeated)}",
+      "superseded    {tally_text(totals.superseded)}",
+    ]
+    :open => []
+    :conflicted(conflicts) => conflicts.map(conflict => conflict_text(conflict))
+  }
+}
+
+// Returns the positions of the originals that have rows in each month.
+fn originals_by_month(originals: [Original]) -> Map<MeterMonth, List<Size>> {
+  var positions = Map<MeterMonth, List<Size>>()
+  for at, original in originals {
+    for key in original.months { positions.get_or_insert(key, []).push(at) }
+  }
+
+  positions
+}
+
+fn summary(outcome: Outcome) -> List<Text> {
+  closed = outcome.months.count((_, month) => month.state is :closed(_))
+  replaced = outcome.originals.count(original => outcome.open_month_of(original) is none)
+  staying = (outcome.originals.size - replaced).with_commas()
+  var lines = List<Text>()
+  if outcome.other_files > 0 {
+    lines.push("Ignored {outcome.other_files.with_noun("other file")} in the inbox.")
+  }
+
+  counts =
+    "{closed.with_noun("month")}, remove {replaced.with_noun("original")} and leave {staying}"
+  lines.push("Would close {counts}. Nothing was changed.")
+  lines
+}
+
+// With `is_brief`, the originals are only counted.
+pub fn write(outcome: Outcome, is_brief: Bool, add: fn([u8]) fails io.Error) {
+  positions = originals_by_month(outcome.originals)
+  for key, month in outcome.months {
+    add(line(heading(key, month)))
+    for text in details(key, month) { add(line("  {text}")) }
+    if is_brief or month.state is not :closed(_) { continue }
+    for at in positions[key] {
+      add(line("  {original_text(outcome, outcome.originals[at])}"))
+    }
+  }
+
+  for text in summary(outcome) { add(line(text)) }
+}
