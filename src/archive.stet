@@ -1,8 +1,8 @@
-// The folder of monthly files. Beside each is a ledger, from which it can be made again.
+// The folder of monthly files. Each has a ledger, from which it can be made again.
 import io
 import ./ledger
 import ./readings { Malformed, MeterMonth, Row }
-import ./resolution
+import ./resolution { Entry }
 
 // A file that isn't as this program writes it.
 pub data Damaged { path: Text, problem: Text }
@@ -10,6 +10,8 @@ pub data Damaged { path: Text, problem: Text }
 pub Damaged is Shown {
   fn text(self) -> Text { "{@path}: {@problem}" }
 }
+
+const misread = "it didn't read back as it was written"
 
 pub fn monthly_name(key: MeterMonth) -> Text { "{key.month}/{key.meter}.csv" }
 
@@ -24,7 +26,7 @@ fn damaged(folder: io.Folder, name: Str, problem: Str) -> Damaged {
   Damaged { path: folder.name_of(name), problem }
 }
 
-fn read_ledger(folder: io.Folder, key: MeterMonth) -> List<resolution.Entry> {
+fn read_ledger(folder: io.Folder, key: MeterMonth) -> List<Entry> {
   name = ledger_name(key)
   contents = read_if_present(folder, name) else return []
   ledger.parse(contents) catch e { fail damaged(folder, name, e.text()) }
@@ -59,4 +61,77 @@ pub fn recorded_rows(folder: io.Folder, key: MeterMonth) -> List<Row> {
   }
 
   rows
+}
+
+// Replaces a file durably. The old one stays until a draft of the new one has been read back.
+fn save(folder: io.Folder, name: Str, contents: [u8]) {
+  (parent, some(file_name)) = name.cut_last('/') else panic("every file is in a month's folder")
+  folder.make_folders(parent)
+  if read_if_present(folder, name) is some(saved) and saved == contents {
+    // The run that wrote it may have been killed before its name was durable.
+    folder.sync(parent)
+    return
+  }
+
+  draft = "{parent}/.{file_name}.draft"
+  folder.remove(draft, durable: false)
+  folder.stage(name, contents, at: draft)
+  if folder.read(draft) != contents { fail damaged(folder, draft, misread) }
+  folder.rename(draft, name)
+}
+
+// Writes a month's two files, and returns the rows that the ledger has when it's read again.
+fn save_and_reread(folder: io.Folder, key: MeterMonth, entries: [Entry]) -> Set<Row> {
+  claim before read_ledger(_, _) { save.calls.size == 2 and save never failed }
+  claim if succeeds {
+    any read_ledger(_, month) returned reread { month == key and reread == entries }
+  }
+
+  claim if succeeds {
+    any read_monthly(_, month) returned reread {
+      month == key and reread.map(row => row.reading) == resolution.kept_readings(entries)
+    }
+  }
+
+  claim if succeeds {
+    every row: Row { result.has(row) == entries.any(entry => entry.row == row) }
+  }
+
+  // The ledger goes first, since `recorded_rows` refuses a monthly file that's ahead of it.
+  kept = resolution.kept_readings(entries)
+  save(folder, ledger_name(key), ledger.encode(entries))
+  save(folder, monthly_name(key), readings.encode(kept))
+
+  reread = read_ledger(folder, key)
+  if reread != entries { fail damaged(folder, ledger_name(key), misread) }
+  if read_monthly(folder, key).map(row => row.reading) != kept {
+    fail damaged(folder, monthly_name(key), misread)
+  }
+
+  Set.of(reread.map(entry => entry.row))
+}
+
+// The inbox's rows that this run has read back from the archive. Only `store` can add one.
+pub type Accounted { pub readonly rows: Set<Row> }
+
+pub fn Accounted.new() -> Accounted {
+  claim result.rows.is_empty()
+
+  Accounted { rows: Set() }
+}
+
+// Saves a month, and accounts for the rows of `delivered` that were then read back.
+pub fn Accounted.store(
+  edit self,
+  folder: io.Folder,
+  key: MeterMonth,
+  entries: [Entry],
+  delivered: [Row],
+) {
+  claim every row in @rows {
+    (old @rows).has(row) or any save_and_reread(_, _, _) returned reread { reread.has(row) }
+  }
+
+  reread = save_and_reread(folder, key, entries)
+  @rows.extend(delivered.filter(row => reread.has(row)))
 }

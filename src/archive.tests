@@ -63,3 +63,26 @@ test "a ledger that can't be read isn't taken for an empty one" {
   Fs.denied = [ledger_path]
   expect recorded_rows(folder, key) fails io.Error { reason: :denied, .. }
 }
+
+test "only rows that were read back are accounted for" {
+  entries = ledger.parse(ledger_text)
+  stranger = Row { ..entries[0].row, source: "3.csv" }
+  var accounted = Accounted.new()
+  accounted.store(archive_with(none, none), key, entries, [entries[1].row, stranger])
+  expect accounted.rows.keys() == [entries[1].row]
+  expect io.read_text(ledger_path) == ledger_text and io.read_text(monthly_path) == monthly_text
+}
+
+test "a full disk leaves the old ledger, and accounts for nothing" {
+  entries = ledger.parse(ledger_text)
+  old_ledger = ledger.encode(resolution.resolve([entries[0].row]))
+  folder = archive_with(old_ledger, none)
+  Fs.free_bytes = 0
+  var accounted = Accounted.new()
+  expect accounted.store(folder, key, entries, [entries[1].row]) fails io.Error {
+    reason: :full,
+    ..,
+  }
+
+  expect accounted.rows.is_empty() and io.read_text(ledger_path) == old_ledger
+}

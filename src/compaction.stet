@@ -60,9 +60,22 @@ fn settle_months(
 }
 
 // `monthly_files` is none if there's no archive yet.
-pub fn preview(deliveries: io.Folder, monthly_files: io.Folder?, schedule: Schedule) -> Outcome {
+pub fn preview(
+  deliveries: io.Folder,
+  monthly_files: read io.Folder?,
+  schedule: Schedule,
+) -> Outcome {
   settle_months(deliveries, (key, delivered) => {
     recorded = if monthly_files is some(folder) { archive.recorded_rows(folder, key) } else { [] }
     summarize(plan_month(key.month, recorded, delivered, schedule))
+  })
+}
+
+pub fn apply(deliveries: io.Folder, monthly_files: io.Folder, schedule: Schedule) -> Outcome {
+  var accounted = archive.Accounted.new()
+  settle_months(deliveries, (key, delivered) => {
+    plan = plan_month(key.month, archive.recorded_rows(monthly_files, key), delivered, schedule)
+    if plan.decision is :close(entries) { accounted.store(monthly_files, key, entries, delivered) }
+    summarize(plan)
   })
 }

@@ -1,4 +1,4 @@
-// meter-compact INBOX ARCHIVE
+// meter-compact INBOX ARCHIVE [--apply]
 //
 // Exits with 1 if something needs a person's attention, and with 2 if it couldn't start.
 import cli
@@ -11,10 +11,11 @@ import ./report
 
 const program_name = "meter-compact"
 
-// Previews the monthly files in ARCHIVE that would replace the half-hourly meter files in INBOX.
+// Replaces the half-hourly meter files in INBOX with monthly files in ARCHIVE.
 data Options {
   inbox: cli.File,
   archive: cli.File,
+  apply: Bool,          // make the changes, which are otherwise only previewed
   wait_days: Size = 7,  // how long an incomplete month stays open after its last day
   today: time.Date?,    // act as on this date in Japan
   brief: Bool,          // count the originals, and don't list them
@@ -27,15 +28,35 @@ Options is cli.Cli {
   today as "--today YYYY-MM-DD"
 }
 
-type Refusal = overlapping_folders | impossible_clock
+type Refusal = overlapping_folders | impossible_clock | busy
+
+// Previews can share a folder with each other, but not with a run that changes it.
+fn lock(folder: io.Folder, shared: Bool) -> io.Lock {
+  folder.lock(0s, shared) catch io.Error { reason: :busy, .. } { fail Refusal.busy }
+}
 
 fn preview(inbox: Path, archive: Path, schedule: Schedule) -> Outcome {
   deliveries = io.Folder.open_to_read(inbox)
-  monthly_files = if io.exists(archive) { some(io.Folder.open_to_read(archive)) } else { none }
+  _inbox_lock = lock(deliveries, shared: true)
+  if not io.exists(archive) { return compaction.preview(deliveries, none, schedule) }
+
+  monthly_files = io.Folder.open_to_read(archive)
+  _archive_lock = lock(monthly_files, shared: true)
   compaction.preview(deliveries, monthly_files, schedule)
 }
 
+fn apply(inbox: Path, archive: Path, schedule: Schedule) -> Outcome {
+  deliveries = io.Folder.open_to_edit(inbox)
+  _inbox_lock = lock(deliveries, shared: false)
+  monthly_files = io.Folder.open_or_create(archive)
+  _archive_lock = lock(monthly_files, shared: false)
+  compaction.apply(deliveries, monthly_files, schedule)
+}
+
 fn run(options: Options) -> Outcome {
+  claim if not options.apply { apply never called }
+  claim never uses files except [files.read, io.Folder.lock, apply]
+
   (inbox, archive) = (options.inbox.path(), options.archive.path())
 
   // A monthly file in the inbox would pass for a delivery.
@@ -44,7 +65,8 @@ fn run(options: Options) -> Outcome {
   }
 
   today = options.today else calendar.today(Clock.now()) else fail Refusal.impossible_clock
-  preview(inbox, archive, Schedule { today, wait_days: options.wait_days })
+  schedule = Schedule { today, wait_days: options.wait_days }
+  if options.apply { apply(inbox, archive, schedule) } else { preview(inbox, archive, schedule) }
 }
 
 fn complain(message: Str) {
@@ -58,6 +80,7 @@ fn main() -> u8 {
       Refusal(:overlapping_folders) =>
         "INBOX and ARCHIVE can't be the same, or one inside the other"
       Refusal(:impossible_clock) => "the clock is outside the years 0 to 9999"
+      Refusal(:busy) => "another run is using INBOX or ARCHIVE"
       io.Error(e) => e.unquoted()
     })
 
@@ -65,7 +88,8 @@ fn main() -> u8 {
   }
 
   for problem in outcome.problems { complain(problem) }
-  io.with_stdout(add => report.write(outcome, options.brief, add)) catch e {
+  style = report.Style { is_preview: not options.apply, is_brief: options.brief }
+  io.with_stdout(add => report.write(outcome, style, add)) catch e {
     complain("the report is incomplete: {e.unquoted()}")
     return 1
   }

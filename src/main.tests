@@ -1,6 +1,6 @@
 // These tests run the real main on a simulated machine.
-import server/scenarios { CommandResult, run_command, write_file }
-import ./helpers { all_files, compact, deliver, deliver_sample }
+import server/scenarios { CommandResult, read_file, run_command, write_file }
+import ./helpers { all_files, compact, deliver, deliver_sample, header, names_in }
 
 fn with_tool(scene: fn()) { scenarios.run(main, autostart: false, scene) }
 
@@ -21,7 +21,8 @@ test "a preview shows the monthly files and their originals, and changes nothing
         leaves        a/4.csv, until a 2026-12 closes
       a 2026-12: open, waiting 1 more day (1 of 1,488 half hours)
       Ignored 1 other file in the inbox.
-      Would close 1 month, remove 3 originals and leave 1. Nothing was changed.
+      Would close 1 month, remove 3 originals and leave 1.
+      Nothing was changed. To go ahead, add --apply.
 
       """
 
@@ -46,7 +47,8 @@ test "a conflict names both rows, and holds only its own meter's month" with sce
         repeated      0 rows, 0 Wh
         superseded    0 rows, 0 Wh
         leaves        1.csv, until a 2026-11 closes
-      Would close 1 month, remove 0 originals and leave 2. Nothing was changed.
+      Would close 1 month, remove 0 originals and leave 2.
+      Nothing was changed. To go ahead, add --apply.
 
       """
 
@@ -87,5 +89,57 @@ test "a run that can't start exits with 2" with scenarios {
     for arguments in ["in", "in out --wait-days -1", "in out --today 2027-02-30"] {
       expect run_command(arguments).exit_code == 2
     }
+  })
+}
+
+test "--apply writes the kept readings, and a ledger of every row" with scenarios {
+  with_tool(() => {
+    deliver_sample()
+    expect run_command("{compact} --apply").exit_code == 0
+    expect names_in("out") == ["2026-11/a.csv", "ledgers/2026-11/a.csv"]
+    expect read_file("out/2026-11/a.csv")
+      == "{header}a,2026-11-30T12:00:00+09:00,2,1200\na,2026-11-30T23:30:00+09:00,1,3\n"
+    expect read_file("out/ledgers/2026-11/a.csv") == """
+      meter,start,revision,wh,fate,source,line
+      a,2026-11-30T12:00:00+09:00,1,1000,superseded,a/1.csv,2
+      a,2026-11-30T12:00:00+09:00,2,1200,kept,a/2.csv,2
+      a,2026-11-30T12:00:00+09:00,2,1200,repeated,a/3.csv,2
+      a,2026-11-30T23:30:00+09:00,1,3,kept,a/4.csv,2
+
+      """
+
+    once = all_files()
+    expect run_command("{compact} --apply").exit_code == 0
+    expect all_files() == once
+  })
+}
+
+test "a closed month absorbs a correction, but not a conflict" with scenarios {
+  with_tool(() => {
+    deliver("1.csv", ["a,2026-11-01T12:00:00+09:00,1,10"])
+    expect run_command("{compact} --apply").exit_code == 0
+
+    deliver("2.csv", ["a,2026-11-01T12:00:00+09:00,1,11"])
+    before = all_files()
+    expect run_command("{compact} --apply").exit_code == 1
+    expect all_files() == before
+
+    deliver("3.csv", ["a,2026-11-01T12:00:00+09:00,2,12"])
+    expect run_command(compact).stdout.contains("superseded    2 rows, 21 Wh")
+    expect run_command("{compact} --apply").exit_code == 0
+    expect read_file("out/2026-11/a.csv") == "{header}a,2026-11-01T12:00:00+09:00,2,12\n"
+  })
+}
+
+test "a file that someone else put in the archive isn't overwritten" with scenarios {
+  with_tool(() => {
+    deliver_sample()
+    write_file("out/2026-11/a.csv", "{header}a,2026-11-01T12:00:00+09:00,1,10\n")
+    before = all_files()
+    result = run_command("{compact} --apply")
+    expect result.exit_code == 1 and all_files() == before
+    expect result.stderr
+      == "meter-compact: a 2026-11 can't be closed: out/2026-11/a.csv: "
+        + "line 2: the ledger doesn't have this reading\n"
   })
 }

@@ -8,6 +8,9 @@ import ./inbox { Original }
 import ./readings { MeterMonth, Row }
 import ./resolution { Conflict, Tally }
 
+// With `is_brief`, the originals are only counted.
+pub data Style { is_preview: Bool, is_brief: Bool }
+
 // File names come from the roofs, so they mustn't be able to start a line or steer a terminal.
 fn line(text: Str) -> Text { "{printf.replace_control_chars(text)}\n" }
 
@@ -20,9 +23,10 @@ fn readiness_text(readiness: Readiness) -> Text {
   }
 }
 
-fn heading(key: MeterMonth, month: Month) -> Text {
+fn heading(key: MeterMonth, month: Month, style: Style) -> Text {
+  closed = if style.is_preview { "would close" } else { "closed" }
   verdict = match month.state {
-    :closed(_) => "would close, {readiness_text(month.readiness)}"
+    :closed(_) => "{closed}, {readiness_text(month.readiness)}"
     :open => "open, {readiness_text(month.readiness)}"
     :conflicted(conflicts) => "held open by {conflicts.size.with_noun("conflict")}"
   }
@@ -76,7 +80,7 @@ fn originals_by_month(originals: [Original]) -> Map<MeterMonth, List<Size>> {
   positions
 }
 
-fn summary(outcome: Outcome) -> List<Text> {
+fn summary(outcome: Outcome, style: Style) -> List<Text> {
   closed = outcome.months.count((_, month) => month.state is :closed(_))
   replaced = outcome.originals.count(original => outcome.open_month_of(original) is none)
   staying = (outcome.originals.size - replaced).with_commas()
@@ -85,23 +89,27 @@ fn summary(outcome: Outcome) -> List<Text> {
     lines.push("Ignored {outcome.other_files.with_noun("other file")} in the inbox.")
   }
 
-  counts =
-    "{closed.with_noun("month")}, remove {replaced.with_noun("original")} and leave {staying}"
-  lines.push("Would close {counts}. Nothing was changed.")
+  (months, originals) = (closed.with_noun("month"), replaced.with_noun("original"))
+  if style.is_preview {
+    lines.push("Would close {months}, remove {originals} and leave {staying}.")
+    lines.push("Nothing was changed. To go ahead, add --apply.")
+  } else {
+    lines.push("Closed {months}.")
+  }
+
   lines
 }
 
-// With `is_brief`, the originals are only counted.
-pub fn write(outcome: Outcome, is_brief: Bool, add: fn([u8]) fails io.Error) {
+pub fn write(outcome: Outcome, style: Style, add: fn([u8]) fails io.Error) {
   positions = originals_by_month(outcome.originals)
   for key, month in outcome.months {
-    add(line(heading(key, month)))
+    add(line(heading(key, month, style)))
     for text in details(key, month) { add(line("  {text}")) }
-    if is_brief or month.state is not :closed(_) { continue }
+    if style.is_brief or month.state is not :closed(_) { continue }
     for at in positions[key] {
       add(line("  {original_text(outcome, outcome.originals[at])}"))
     }
   }
 
-  for text in summary(outcome) { add(line(text)) }
+  for text in summary(outcome, style) { add(line(text)) }
 }
