@@ -14,6 +14,7 @@ pub data Month { half_hours: Size, readiness: Readiness, state: State }
 pub data Outcome {
   months: Map<MeterMonth, Month>,
   originals: List<Original>,
+  uncleared: Set<Text> = Set(),  // originals whose months closed, but which couldn't be removed
   problems: List<Text>,
   other_files: Int,
 }
@@ -21,6 +22,10 @@ pub data Outcome {
 // Returns the first of an original's months that didn't close, and so keeps it in the inbox.
 pub fn Outcome.open_month_of(self, original: Original) -> MeterMonth? {
   original.months.first_where(key => @months.get(key)?.state is not some(:closed(_)))
+}
+
+pub fn Outcome.replaces(self, original: Original) -> Bool {
+  @open_month_of(original) is none and not @uncleared.has(original.name)
 }
 
 pub fn Outcome.needs_attention(self) -> Bool {
@@ -71,11 +76,38 @@ pub fn preview(
   })
 }
 
+// Returns the reason if the original has to stay.
+fn clear_original(deliveries: io.Folder, name: Str, accounted: archive.Accounted) -> Text? {
+  was_removed = inbox.clear(deliveries, name, accounted) catch e { return e.unquoted() }
+  if was_removed {
+    none
+  } else {
+    "it has changed since it was read, or is still being written"
+  }
+}
+
+fn Outcome.clear_originals(edit self, deliveries: io.Folder, accounted: archive.Accounted) {
+  // In reverse, a file that a crash left set aside goes before a newer one that needs its place.
+  for original in reverse @originals {
+    if @open_month_of(original) is not none { continue }
+    reason = clear_original(deliveries, original.name, accounted) else continue
+    @uncleared.add(original.name)
+    @problems.push("{deliveries.name_of(original.name)} wasn't removed: {reason}")
+  }
+
+  inbox.sync_folders_of(deliveries, @originals) catch e {
+    @problems.push("removed originals may come back after a power cut: {e.unquoted()}")
+  }
+}
+
 pub fn apply(deliveries: io.Folder, monthly_files: io.Folder, schedule: Schedule) -> Outcome {
   var accounted = archive.Accounted.new()
-  settle_months(deliveries, (key, delivered) => {
+  var outcome = settle_months(deliveries, (key, delivered) => {
     plan = plan_month(key.month, archive.recorded_rows(monthly_files, key), delivered, schedule)
     if plan.decision is :close(entries) { accounted.store(monthly_files, key, entries, delivered) }
     summarize(plan)
   })
+
+  outcome.clear_originals(deliveries, accounted)
+  outcome
 }

@@ -1,6 +1,11 @@
 // The folder that the roofs deliver to.
 import io
+import ./archive { Accounted }
 import ./readings { MeterMonth, Row }
+
+// An original has this after its name while it's being cleared. If a crash leaves it so, it's still
+// a delivery, and its rows still go by the old name.
+const set_aside_suffix = ".clearing"
 
 // A delivery, and the months that its rows belong to.
 pub data Original { name: Text, months: List<MeterMonth> }
@@ -15,14 +20,16 @@ pub data Contents {
 // Uploaders such as rsync keep their unfinished files under hidden names.
 fn is_hidden(name: Str) -> Bool { name.starts_with(".") or name.contains("/.") }
 
+fn source_name(name: Str) -> Str { name.trim_suffix(set_aside_suffix) }
+
 fn is_delivery(entry: io.Entry) -> Bool {
   entry.stat.kind is :file
     and not is_hidden(entry.name)
-    and entry.name.lower_ascii().ends_with(".csv")
+    and source_name(entry.name).lower_ascii().ends_with(".csv")
 }
 
 fn read_rows(folder: io.Folder, name: Str) -> List<Row> {
-  readings.parse_rows(name, folder.read(name))
+  readings.parse_rows(source_name(name), folder.read(name))
 }
 
 // Splits a delivery's rows among their months.
@@ -64,4 +71,49 @@ pub fn scan(folder: io.Folder) -> Contents {
   }
 
   contents
+}
+
+// Returns whether the file was removed. This goes by what the file holds now, and not by the scan.
+fn remove_if_accounted(folder: io.Folder, name: Str, accounted: Accounted) -> Bool {
+  claim before io.Folder.remove(_, removed, _) {
+    last read_rows(_, checked) returned rows
+      and checked == removed
+      and every row in rows { accounted.rows.has(row) }
+  }
+
+  claim never uses files except [files.read, io.Folder.remove]
+
+  if folder.is_open_for_writing(name) == true { return false }
+  rows = read_rows(folder, name) catch readings.Malformed(_) { return false }
+  if not rows.all(row => accounted.rows.has(row)) { return false }
+  folder.remove(name, durable: false)
+  true
+}
+
+fn put_back(folder: io.Folder, set_aside: Str, name: Str) {
+  if set_aside == name { return }
+
+  // If a new delivery has taken the name, the next run finds this one where it is.
+  folder.rename_new(set_aside, name, durable: false) catch io.Error { reason: :exists, .. } {}
+}
+
+// Removes an original if every row in it is accounted for, and returns whether it did. The file is
+// renamed before it's checked, so that a roof which delivers under the same name between the check
+// and the removal can't lose the new file.
+pub fn clear(folder: io.Folder, name: Str, accounted: Accounted) -> Bool {
+  set_aside = "{source_name(name)}{set_aside_suffix}"
+  if set_aside != name { folder.rename_new(name, set_aside, durable: false) }
+  was_removed = remove_if_accounted(folder, set_aside, accounted)
+  if not was_removed { put_back(folder, set_aside, name) }
+  was_removed
+}
+
+// Makes the removals durable, which is far quicker for all of them at once.
+pub fn sync_folders_of(folder: io.Folder, originals: [Original]) {
+  var parents = Set<Text>()
+  for original in originals {
+    parents.add(if original.name.cut_last('/') is (parent, some(_)) { parent } else { "" })
+  }
+
+  folder.sync_all(parents.keys())
 }

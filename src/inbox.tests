@@ -1,5 +1,6 @@
 import file_details
 import system { FakeDisk }
+import ./resolution
 
 with Fs, Disk, FileInfo, FileControl = FakeDisk.new()
 
@@ -47,4 +48,23 @@ test "what can't be read is reported, and the rest is still read" {
   expect contents.rows.values().map(rows => rows.size) == [1]
   expect contents.problems.map(problem => Text(problem.cut(':').0))
     == ["inbox/locked", "inbox/bad.csv", "inbox/denied.csv"]
+}
+
+test "an original is cleared only if it still has just the rows that were accounted for" {
+  folder = inbox_with([("1.csv", one_row)])
+  rows = read_rows(folder, "1.csv")
+  var accounted = Accounted.new()
+  expect not clear(folder, "1.csv", accounted)
+
+  key = rows[0].reading.meter_month()
+  accounted.store(io.Folder.open_or_create("archive"), key, resolution.resolve(rows), rows)
+  for changed in ["{one_row}a,2026-11-30T23:00:00+09:00,1,5\n", one_row.replace(",5", ",6"), ""] {
+    io.save("inbox/1.csv", changed)
+    expect not clear(folder, "1.csv", accounted)
+    expect io.read_text("inbox/1.csv") == changed
+  }
+
+  io.save("inbox/1.csv", one_row)
+  expect clear(folder, "1.csv", accounted)
+  expect folder.list_names().is_empty()
 }

@@ -5,9 +5,23 @@ import cli
 import io
 import printf
 import time
+import ./archive
 import ./calendar { Schedule }
 import ./compaction { Outcome }
+import ./inbox
 import ./report
+
+// Files change only where a month is saved or an original is cleared, each under its own claims.
+claim never uses files except [
+  files.read,
+  io.Folder.open_to_edit,
+  io.Folder.open_or_create,
+  io.Folder.lock,
+  io.Folder.rename_new,
+  io.Folder.sync_all,
+  archive.save,
+  inbox.remove_if_accounted,
+]
 
 const program_name = "meter-compact"
 
@@ -35,20 +49,20 @@ fn lock(folder: io.Folder, shared: Bool) -> io.Lock {
   folder.lock(0s, shared) catch io.Error { reason: :busy, .. } { fail Refusal.busy }
 }
 
-fn preview(inbox: Path, archive: Path, schedule: Schedule) -> Outcome {
-  deliveries = io.Folder.open_to_read(inbox)
+fn preview(inbox_path: Path, archive_path: Path, schedule: Schedule) -> Outcome {
+  deliveries = io.Folder.open_to_read(inbox_path)
   _inbox_lock = lock(deliveries, shared: true)
-  if not io.exists(archive) { return compaction.preview(deliveries, none, schedule) }
+  if not io.exists(archive_path) { return compaction.preview(deliveries, none, schedule) }
 
-  monthly_files = io.Folder.open_to_read(archive)
+  monthly_files = io.Folder.open_to_read(archive_path)
   _archive_lock = lock(monthly_files, shared: true)
   compaction.preview(deliveries, monthly_files, schedule)
 }
 
-fn apply(inbox: Path, archive: Path, schedule: Schedule) -> Outcome {
-  deliveries = io.Folder.open_to_edit(inbox)
+fn apply(inbox_path: Path, archive_path: Path, schedule: Schedule) -> Outcome {
+  deliveries = io.Folder.open_to_edit(inbox_path)
   _inbox_lock = lock(deliveries, shared: false)
-  monthly_files = io.Folder.open_or_create(archive)
+  monthly_files = io.Folder.open_or_create(archive_path)
   _archive_lock = lock(monthly_files, shared: false)
   compaction.apply(deliveries, monthly_files, schedule)
 }
@@ -57,16 +71,20 @@ fn run(options: Options) -> Outcome {
   claim if not options.apply { apply never called }
   claim never uses files except [files.read, io.Folder.lock, apply]
 
-  (inbox, archive) = (options.inbox.path(), options.archive.path())
+  (inbox_path, archive_path) = (options.inbox.path(), options.archive.path())
 
   // A monthly file in the inbox would pass for a delivery.
-  if io.is_within(archive, inbox) or io.is_within(inbox, archive) {
+  if io.is_within(archive_path, inbox_path) or io.is_within(inbox_path, archive_path) {
     fail Refusal.overlapping_folders
   }
 
   today = options.today else calendar.today(Clock.now()) else fail Refusal.impossible_clock
   schedule = Schedule { today, wait_days: options.wait_days }
-  if options.apply { apply(inbox, archive, schedule) } else { preview(inbox, archive, schedule) }
+  if options.apply {
+    apply(inbox_path, archive_path, schedule)
+  } else {
+    preview(inbox_path, archive_path, schedule)
+  }
 }
 
 fn complain(message: Str) {

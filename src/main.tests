@@ -92,10 +92,13 @@ test "a run that can't start exits with 2" with scenarios {
   })
 }
 
-test "--apply writes the kept readings, and a ledger of every row" with scenarios {
+test "--apply writes the kept readings and a ledger, and clears the originals" with scenarios {
   with_tool(() => {
     deliver_sample()
-    expect run_command("{compact} --apply").exit_code == 0
+    result = run_command("{compact} --apply")
+    expect result.exit_code == 0
+    expect result.stdout.ends_with("Closed 1 month, removed 3 originals and left 1.\n")
+    expect names_in("in") == ["a/4.csv"]
     expect names_in("out") == ["2026-11/a.csv", "ledgers/2026-11/a.csv"]
     expect read_file("out/2026-11/a.csv")
       == "{header}a,2026-11-30T12:00:00+09:00,2,1200\na,2026-11-30T23:30:00+09:00,1,3\n"
@@ -141,5 +144,39 @@ test "a file that someone else put in the archive isn't overwritten" with scenar
     expect result.stderr
       == "meter-compact: a 2026-11 can't be closed: out/2026-11/a.csv: "
         + "line 2: the ledger doesn't have this reading\n"
+  })
+}
+
+test "a delivery that crosses a month boundary goes when its last month closes" with scenarios {
+  with_tool(() => {
+    deliver_sample()
+    expect run_command("{compact} --apply").exit_code == 0
+    november = read_file("out/ledgers/2026-11/a.csv")
+
+    expect run_command("in out --today 2027-01-08 --apply").exit_code == 0
+    expect names_in("in").is_empty() and read_file("out/ledgers/2026-11/a.csv") == november
+    expect read_file("out/2026-12/a.csv") == "{header}a,2026-12-01T00:00:00+09:00,1,4\n"
+  })
+}
+
+test "a delivery with a bad row stays, and none of its rows count" with scenarios {
+  with_tool(() => {
+    deliver("bad.csv", ["a,2026-11-01T12:00:00+09:00,2,99", "a,2026-11-01T12:30:00+09:00,1,"])
+    deliver("good.csv", ["a,2026-11-01T12:00:00+09:00,1,10"])
+    write_file("in/readme.txt", "hello")
+    expect run_command("{compact} --apply").exit_code == 1
+    expect names_in("in") == ["bad.csv", "readme.txt"]
+    expect read_file("out/2026-11/a.csv") == "{header}a,2026-11-01T12:00:00+09:00,1,10\n"
+  })
+}
+
+test "an original that a crash left set aside is cleared under its old name" with scenarios {
+  with_tool(() => {
+    deliver("1.csv.clearing", ["a,2026-11-01T12:00:00+09:00,1,10"])
+    deliver("1.csv", ["a,2026-11-01T12:00:00+09:00,2,11"])
+    expect run_command("{compact} --apply").exit_code == 0
+    expect names_in("in").is_empty()
+    ledger = read_file("out/ledgers/2026-11/a.csv") else panic("the month has closed")
+    expect ledger.contains(",1,10,superseded,1.csv,2\n") and ledger.contains(",2,11,kept,1.csv,2\n")
   })
 }

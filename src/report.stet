@@ -52,6 +52,8 @@ fn conflict_text(conflict: Conflict) -> Text {
 fn original_text(outcome: Outcome, original: Original) -> Text {
   if outcome.open_month_of(original) is some(key) {
     "leaves        {original.name}, until {key.meter} {key.month} closes"
+  } else if outcome.uncleared.has(original.name) {
+    "leaves        {original.name}, which couldn't be removed"
   } else {
     "replaces      {original.name}"
   }
@@ -82,7 +84,7 @@ fn originals_by_month(originals: [Original]) -> Map<MeterMonth, List<Size>> {
 
 fn summary(outcome: Outcome, style: Style) -> List<Text> {
   closed = outcome.months.count((_, month) => month.state is :closed(_))
-  replaced = outcome.originals.count(original => outcome.open_month_of(original) is none)
+  replaced = outcome.originals.count(original => outcome.replaces(original))
   staying = (outcome.originals.size - replaced).with_commas()
   var lines = List<Text>()
   if outcome.other_files > 0 {
@@ -94,7 +96,7 @@ fn summary(outcome: Outcome, style: Style) -> List<Text> {
     lines.push("Would close {months}, remove {originals} and leave {staying}.")
     lines.push("Nothing was changed. To go ahead, add --apply.")
   } else {
-    lines.push("Closed {months}.")
+    lines.push("Closed {months}, removed {originals} and left {staying}.")
   }
 
   lines

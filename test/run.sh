@@ -25,6 +25,19 @@ expect_exit 0 "$PROGRAM" inbox archive --today 2027-01-07
 expect_text out 'replaces      1.csv'
 test ! -e archive
 
+# An upload that's still open may get more rows, so it stays until it's closed.
+exec 3>> inbox/1.csv
+expect_exit 1 "$PROGRAM" inbox archive --today 2027-01-07 --apply 3>&-
+expect_text err 'still being written'
+expect_text out "1.csv, which couldn't be removed"
+printf 'roof,2026-11-30T12:30:00+09:00,1,800\n' >&3
+exec 3>&-
+
+cp inbox/1.csv expected
+expect_exit 0 "$PROGRAM" inbox archive --today 2027-01-07 --apply
+diff expected archive/2026-11/roof.csv
+test -z "$(ls -A inbox)"
+
 expect_exit 2 "$PROGRAM" missing archive
 expect_text err 'no such file or folder'
 
