@@ -86,3 +86,11 @@ test "a full disk leaves the old ledger, and accounts for nothing" {
 
   expect accounted.rows.is_empty() and io.read_text(ledger_path) == old_ledger
 }
+
+test "a draft that doesn't read back doesn't replace the old file" {
+  folder = archive_with(ledger_text, none)
+  Fs.read.answer_next(:ok(copy ledger_text.bytes))
+  Fs.read.answer_next(:ok(copy "garbage".bytes))
+  expect save(folder, ledger_name(key), "new") fails Damaged { .. }
+  expect io.read_text(ledger_path) == ledger_text
+}

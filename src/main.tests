@@ -1,5 +1,6 @@
 // These tests run the real main on a simulated machine.
-import server/scenarios { CommandResult, read_file, run_command, write_file }
+import sim
+import server/scenarios { CommandResult, check_concurrent, read_file, run_command, write_file }
 import ./helpers { all_files, compact, deliver, deliver_sample, header, names_in }
 
 fn with_tool(scene: fn()) { scenarios.run(main, autostart: false, scene) }
@@ -178,5 +179,94 @@ test "an original that a crash left set aside is cleared under its old name" wit
     expect names_in("in").is_empty()
     ledger = read_file("out/ledgers/2026-11/a.csv") else panic("the month has closed")
     expect ledger.contains(",1,10,superseded,1.csv,2\n") and ledger.contains(",2,11,kept,1.csv,2\n")
+  })
+}
+
+// November is closed, so the ledger has the only copy of a row when the next run replaces it.
+fn close_november_and_deliver_more() {
+  deliver("early.csv", ["a,2026-11-01T12:00:00+09:00,1,7"])
+  expect run_command("{compact} --apply").exit_code == 0
+  deliver("late.csv", ["a,2026-11-02T12:00:00+09:00,1,8"])
+  deliver("next.csv", ["a,2026-11-02T12:00:00+09:00,2,9", "a,2026-12-01T12:00:00+09:00,1,1"])
+}
+
+fn expect_november_compacted() {
+  expect all_files().keys().sorted()
+    == ["in/next.csv", "out/2026-11/a.csv", "out/ledgers/2026-11/a.csv"]
+  expect read_file("out/2026-11/a.csv")
+    == "{header}a,2026-11-01T12:00:00+09:00,1,7\na,2026-11-02T12:00:00+09:00,2,9\n"
+  expect read_file("out/ledgers/2026-11/a.csv") == """
+    meter,start,revision,wh,fate,source,line
+    a,2026-11-01T12:00:00+09:00,1,7,kept,early.csv,2
+    a,2026-11-02T12:00:00+09:00,1,8,superseded,late.csv,2
+    a,2026-11-02T12:00:00+09:00,2,9,kept,next.csv,2
+
+    """
+}
+
+test "after a kill, a power cut or a disk failure, the next run finishes the work" with scenarios {
+  with_tool(() => {
+    close_november_and_deliver_more()
+    simulate(() => { _ = run_command("{compact} --apply") })
+    expect run_command("{compact} --apply").exit_code == 0
+    scenarios.power_loss()
+    expect_november_compacted()
+  })
+}
+
+table Command | arguments: Str {
+  preview     | "in out --today 2027-01-07"
+  apply       | "in out --today 2027-01-07 --apply"
+  other_inbox | "other out --today 2027-01-07 --apply"
+}
+
+test "two runs at once act as if one ran after the other" with scenarios {
+  (first, second) = (each(Command.all), each(Command.all))
+  with_tool(() => {
+    deliver("1.csv", ["a,2026-11-01T12:00:00+09:00,1,7"])
+    write_file("other/2.csv", "{header}a,2026-11-02T12:00:00+09:00,1,8\n")
+    check_concurrent(first.arguments, second.arguments, busy: ["another run is using"])
+  })
+}
+
+const most_file_operations = 200
+
+// Runs --apply once for each of its file operations, and calls `interfere` just before that one.
+// Returns false if the run was over by then.
+fn apply_with_interference(interfere: concurrent fn()) -> Bool {
+  operation = each(1..=most_file_operations)
+  (_, interfered) = sim.pause_at_file_operation(
+    operation,
+    1m,
+    () => run_command("{compact} --apply"),
+    _ => interfere(),
+  )
+
+  if operation == most_file_operations { expect interfered is none }  // So none was left out.
+  interfered is not none
+}
+
+test "a correction that arrives under the same name during a run isn't lost" with scenarios {
+  with_tool(() => {
+    deliver("1.csv", ["a,2026-11-01T12:00:00+09:00,1,7"])
+    correction = "a,2026-11-01T12:00:00+09:00,2,8"
+    if not apply_with_interference(() => deliver("1.csv", [correction])) { return }
+
+    expect run_command("{compact} --apply").exit_code == 0
+    expect read_file("out/2026-11/a.csv") == "{header}{correction}\n" and names_in("in").is_empty()
+  })
+}
+
+test "if a file is spoiled as it's written, its originals stay" with scenarios {
+  spoiled = each("out/2026-11/.a.csv.draft", "out/ledgers/2026-11/.a.csv.draft")
+  with_tool(() => {
+    deliver("1.csv", ["a,2026-11-01T12:00:00+09:00,1,7"])
+    _ = apply_with_interference(() => {
+      if read_file(spoiled) is some(text) { write_file(spoiled, text.replace(",1,7", ",1,9")) }
+    })
+
+    is_spoiled =
+      all_files().any((path, contents) => path.starts_with("out/") and contents.contains(",1,9"))
+    expect names_in("in") == if is_spoiled { ["1.csv"] } else { [] }
   })
 }

@@ -10,8 +10,8 @@ pub type Decision = close(List<Entry>) | wait | hold(List<Conflict>)
 pub data Plan { half_hours: Size, readiness: Readiness, decision: Decision }
 
 // An original can outlast a run, as one that crosses into an open month does, so a row that's
-// recorded may be delivered again. It's still one row. The recorded rows come first within a half
-// hour, so a later copy never takes the place of the row that was kept.
+// recorded may be delivered again. It's still one row. The recorded rows come first within a
+// revision, so a later copy never takes the place of the row that was kept.
 fn merge(recorded: [Row], delivered: [Row]) -> List<Row> {
   claim every row in recorded { result.has(row) }
   claim every row in delivered { result.has(row) }
@@ -22,7 +22,7 @@ fn merge(recorded: [Row], delivered: [Row]) -> List<Row> {
 
   var rows = Set.of(recorded)
   rows.extend(delivered)
-  rows.keys().sorted_by(row => row.reading.start)
+  rows.keys().sorted_by(row => (row.reading.start, row.reading.revision))
 }
 
 spec fn has_entry(entries: [Entry], row: Row) -> Bool {

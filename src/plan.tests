@@ -47,3 +47,8 @@ test "late rows join the recorded ones, in order of time" {
   expect fates(plan_on(8, recorded, delivered))
     == ["c kept", "x kept", "b repeated", "y superseded", "a kept"]
 }
+
+test "a half hour's rows are in order of revision, whichever was recorded first" {
+  expect fates(plan_on(8, [row_at("x", 0, 2, 10)], [row_at("a", 0, 1, 9)]))
+    == ["a superseded", "x kept"]
+}
