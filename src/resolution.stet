@@ -127,6 +127,12 @@ pub fn resolve(rows: [Row]) -> List<Entry> {
 
 // What the monthly file holds.
 pub fn kept_readings(entries: [Entry]) -> List<Reading> {
+  claim every entry in entries {
+    if entry.fate is :kept { result.has(entry.row.reading) }
+  }
+
+  claim result.sum(reading => reading.wh)
+    == entries.sum(entry => if entry.fate is :kept { entry.row.reading.wh } else { 0 })
   claim result.size == totals(entries).kept.rows
   claim result.sum(reading => reading.wh) == totals(entries).kept.wh
 
