@@ -115,7 +115,6 @@ pub fn resolve(rows: [Row]) -> List<Entry> {
     if fate_of(rows, at, winner_at) is some(fate) {
       entries.push(Entry { row, fate })
     } else {
-      prove is_latest(row.reading, rows) and disagree(row.reading, rows[winner_at].reading)
       conflicts.push(Conflict { first: rows[winner_at], second: row })
     }
   }
