@@ -1,7 +1,7 @@
 // The folder of monthly files. Each has a ledger, from which it can be made again.
 import io
 import ./ledger
-import ./readings { Malformed, MeterMonth, Row }
+import ./readings { Malformed, MeterMonth, Row, belongs_to }
 import ./resolution { Entry }
 
 // A file that isn't as this program writes it.
@@ -41,6 +41,8 @@ fn read_monthly(folder: io.Folder, key: MeterMonth) -> List<Row> {
 // Returns the rows that earlier runs recorded. Their originals may be gone, so this fails if the
 // files show any sign that replacing them would lose something.
 pub fn recorded_rows(folder: io.Folder, key: MeterMonth) -> List<Row> {
+  claim if succeeds { readings.all_belong_to(result, key) }
+
   entries = read_ledger(folder, key)
   rows = entries.map(entry => entry.row)
 
@@ -82,6 +84,7 @@ fn save(folder: io.Folder, name: Str, contents: [u8]) {
 
 // Writes a month's two files, and returns the rows that the ledger has when it's read again.
 fn save_and_reread(folder: io.Folder, key: MeterMonth, entries: [Entry]) -> Set<Row> {
+  proved require every entry in entries { belongs_to(entry.row.reading, key) }
   claim before read_ledger(_, _) { save.calls.size == 2 and save never failed }
   claim if succeeds {
     any read_ledger(_, month) returned reread { month == key and reread == entries }
@@ -128,6 +131,7 @@ pub fn Accounted.store(
   entries: [Entry],
   delivered: [Row],
 ) {
+  proved require every entry in entries { belongs_to(entry.row.reading, key) }
   claim every row in @rows {
     (old @rows).has(row) or any save_and_reread(_, _, _) returned reread { reread.has(row) }
   }

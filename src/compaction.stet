@@ -72,7 +72,7 @@ pub fn preview(
 ) -> Outcome {
   settle_months(deliveries, (key, delivered) => {
     recorded = if monthly_files is some(folder) { archive.recorded_rows(folder, key) } else { [] }
-    summarize(plan_month(key.month, recorded, delivered, schedule))
+    summarize(plan_month(key, recorded, delivered, schedule))
   })
 }
 
@@ -107,7 +107,7 @@ pub fn apply(deliveries: io.Folder, monthly_files: io.Folder, schedule: Schedule
 
   var accounted = archive.Accounted.new()
   var outcome = settle_months(deliveries, (key, delivered) => {
-    plan = plan_month(key.month, archive.recorded_rows(monthly_files, key), delivered, schedule)
+    plan = plan_month(key, archive.recorded_rows(monthly_files, key), delivered, schedule)
     if plan.decision is :close(entries) { accounted.store(monthly_files, key, entries, delivered) }
     summarize(plan)
   })

@@ -32,8 +32,14 @@ fn read_rows(folder: io.Folder, name: Str) -> List<Row> {
   readings.parse_rows(source_name(name), folder.read(name))
 }
 
+spec fn is_sorted_into_months(rows: Map<MeterMonth, List<Row>>) -> Bool {
+  every key, month in rows { readings.all_belong_to(month, key) }
+}
+
 // Splits a delivery's rows among their months.
 fn Contents.add(edit self, name: Str, take rows: List<Row>) {
+  claim if is_sorted_into_months(old @rows) { is_sorted_into_months(@rows) }
+
   var months = Set<MeterMonth>()
   for row in take rows {
     key = row.reading.meter_month()
@@ -46,6 +52,8 @@ fn Contents.add(edit self, name: Str, take rows: List<Row>) {
 
 // Reads every delivery in the folder and below it. One that can't be read gives no rows at all.
 pub fn scan(folder: io.Folder) -> Contents {
+  claim if succeeds { is_sorted_into_months(result.rows) }
+
   var contents = Contents {}
   entries = folder.walk(
     enter: name => not is_hidden(name),

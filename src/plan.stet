@@ -1,7 +1,6 @@
 // Decides whether a meter's month closes, and with which rows.
-import time { YearMonth }
 import ./calendar { Readiness, Schedule }
-import ./readings { Row }
+import ./readings { MeterMonth, Row, all_belong_to }
 import ./resolution { Conflict, Entry }
 
 pub type Decision = close(List<Entry>) | wait | hold(List<Conflict>)
@@ -31,9 +30,10 @@ spec fn has_entry(entries: [Entry], row: Row) -> Bool {
 
 // `recorded` are the rows that the archive has for this meter and month, and `delivered` the rows
 // that the inbox has.
-pub fn plan_month(month: YearMonth, recorded: [Row], delivered: [Row], schedule: Schedule) -> Plan {
+pub fn plan_month(key: MeterMonth, recorded: [Row], delivered: [Row], schedule: Schedule) -> Plan {
+  proved require all_belong_to(recorded, key) and all_belong_to(delivered, key)
   spec merged = merge(recorded, delivered)
-  claim result.readiness == schedule.readiness(month, result.half_hours)
+  claim result.readiness == schedule.readiness(key.month, result.half_hours)
   claim (result.decision is :hold(_)) == resolution.has_conflict(merged)
   claim (result.decision is :close(_))
     == (result.readiness is :complete | :waited_out and not resolution.has_conflict(merged))
@@ -53,7 +53,7 @@ pub fn plan_month(month: YearMonth, recorded: [Row], delivered: [Row], schedule:
 
   rows = merge(recorded, delivered)
   half_hours = Set.of(rows.map(row => row.reading.start)).size
-  readiness = schedule.readiness(month, half_hours)
+  readiness = schedule.readiness(key.month, half_hours)
   entries = resolution.resolve(rows) catch unresolved {
     return Plan { half_hours, readiness, decision: :hold(unresolved.conflicts) }
   }

@@ -1,4 +1,4 @@
-import time { Date }
+import time { Date, YearMonth }
 import ./calendar { HalfHour }
 import ./readings { Count, Reading }
 
@@ -13,7 +13,10 @@ fn row_at(source: Str, position: Int, revision: Count, wh: Count) -> Row {
 
 fn plan_on(december_day: Int, recorded: [Row], delivered: [Row]) -> Plan {
   today = Date { year: 2026, month: 12, day: 1 }.with_day(december_day)
-  plan_month(november, recorded, delivered, Schedule { today, wait_days: 7 })
+  plan_month(MeterMonth { month: november, meter: "a" }, recorded, delivered, Schedule {
+    today,
+    wait_days: 7,
+  })
 }
 
 fn fates(plan: Plan) -> List<Text> {

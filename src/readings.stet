@@ -30,7 +30,19 @@ fn is_meter_id(text: Str) -> Bool {
   not text.is_empty() and text.bytes.all(byte => meter_characters.has(byte))
 }
 
+// Claims say which month a reading belongs to by this, and not by the code that sorts the rows.
+pub spec fn belongs_to(reading: Reading, key: MeterMonth) -> Bool {
+  day = reading.start.day
+  reading.meter == key.meter and day.year == key.month.year and day.month == key.month.month
+}
+
+pub spec fn all_belong_to(rows: [Row], key: MeterMonth) -> Bool {
+  every row in rows { belongs_to(row.reading, key) }
+}
+
 pub fn Reading.meter_month(self) -> MeterMonth {
+  claim every key: MeterMonth { (key == result) == belongs_to(self, key) }
+
   MeterMonth { month: @start.month(), meter: @meter }
 }
 

@@ -12,6 +12,11 @@ pub data Unresolved { conflicts: List<Conflict> }
 pub data Tally { rows: Int, wh: i128 }
 pub data Totals { kept: Tally, repeated: Tally, superseded: Tally }
 
+// Rows are matched by their times alone, so two meters' rows would correct each other.
+spec fn are_of_one_meter(rows: [Row]) -> Bool {
+  every row in rows { row.reading.meter == rows[0].reading.meter }
+}
+
 // No row corrects this reading.
 spec fn is_latest(reading: Reading, rows: [Row]) -> Bool {
   every other in rows {
@@ -32,9 +37,10 @@ pub spec fn has_conflict(rows: [Row]) -> Bool {
 // Whether `kept` is a kept entry that gives the reason for this entry's fate.
 spec fn explains(kept: Entry, entry: Entry) -> Bool {
   (ours, theirs) = (entry.row.reading, kept.row.reading)
-  kept.fate is :kept and theirs.start == ours.start and match entry.fate {
-    :kept | :repeated => theirs.revision == ours.revision and theirs.wh == ours.wh
-    :superseded => theirs.revision > ours.revision
+  kept.fate is :kept and match entry.fate {
+    :kept | :repeated => theirs == ours
+    :superseded =>
+      theirs.meter == ours.meter and theirs.start == ours.start and theirs.revision > ours.revision
   }
 }
 
@@ -82,6 +88,7 @@ fn fate_of(rows: [Row], at: Size, winner_at: Size) -> Fate? {
 
 // Gives every row a fate. Of equal readings the first is kept.
 pub fn resolve(rows: [Row]) -> List<Entry> {
+  proved require are_of_one_meter(rows)
   claim fails == has_conflict(rows)
   claim if succeeds {
     result.size == rows.size and every at, entry in result { entry.row == rows[at] }
