@@ -19,6 +19,14 @@ pub fn monthly_name(key: MeterMonth) -> Text { "{key.month}/{key.meter}.csv" }
 fn ledger_name(key: MeterMonth) -> Text { "ledgers/{monthly_name(key)}" }
 
 fn read_if_present(folder: io.Folder, name: Str) -> List<u8>? {
+  claim before io.Folder.read(source, path, _) { source.name == folder.name and path == name }
+  claim if succeeds {
+    match result {
+      some(contents) => io.Folder.read returned contents
+      none => io.Folder.read failed io.Error { reason: :missing, .. }
+    }
+  }
+
   folder.read(name) catch io.Error { reason: :missing, .. } { return none }
 }
 
@@ -27,6 +35,15 @@ fn damaged(folder: io.Folder, name: Str, problem: Str) -> Damaged {
 }
 
 fn read_ledger(folder: io.Folder, key: MeterMonth) -> List<Entry> {
+  claim if succeeds {
+    any read_if_present(source, path) returned found {
+      source.name == folder.name and path == ledger_name(key) and match found {
+        some(contents) => ledger.parse(contents) returns entries and entries == result
+        none => result.is_empty()
+      }
+    }
+  }
+
   name = ledger_name(key)
   contents = read_if_present(folder, name) else return []
   ledger.parse(contents) catch e { fail damaged(folder, name, e.text()) }
@@ -42,6 +59,12 @@ fn read_monthly(folder: io.Folder, key: MeterMonth) -> List<Row> {
 // files show any sign that replacing them would lose something.
 pub fn recorded_rows(folder: io.Folder, key: MeterMonth) -> List<Row> {
   claim if succeeds { readings.all_belong_to(result, key) }
+  claim if succeeds {
+    last read_ledger(source, month) returned entries
+      and source.name == folder.name
+      and month == key
+      and result == entries.map(entry => entry.row)
+  }
 
   entries = read_ledger(folder, key)
   rows = entries.map(entry => entry.row)

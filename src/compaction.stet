@@ -101,10 +101,6 @@ fn Outcome.clear_originals(edit self, deliveries: io.Folder, accounted: archive.
 }
 
 pub fn apply(deliveries: io.Folder, monthly_files: io.Folder, schedule: Schedule) -> Outcome {
-  claim before archive.Accounted.store(_, _, _, entries, _) {
-    last plan_month returned planned and planned.decision is :close(closing) and closing == entries
-  }
-
   var accounted = archive.Accounted.new()
   var outcome = settle_months(deliveries, (key, delivered) => {
     plan = plan_month(key, archive.recorded_rows(monthly_files, key), delivered, schedule)

@@ -9,6 +9,7 @@ import ./archive
 import ./calendar { Schedule }
 import ./compaction { Outcome }
 import ./inbox
+import ./plan
 import ./report
 
 // Files change only where a month is saved or an original is cleared, each under its own claims.
@@ -22,6 +23,24 @@ claim never uses files except [
   archive.save,
   inbox.remove_if_accounted,
 ]
+
+claim never uses archive.save except [archive.save_and_reread]
+
+// A month is saved only as it was just planned, and under the meter and month it was planned for.
+claim before archive.save_and_reread(_, key, entries) {
+  last plan.plan_month(planned_key, _, _, _) returned planned
+    and planned_key == key
+    and planned.decision is :close(closing)
+    and closing == entries
+}
+
+// A ledger may be the only copy of its rows, so the one that replaces it has them all.
+claim before archive.save_and_reread(folder, key, entries) {
+  last archive.read_ledger(source, month) returned recorded
+    and source.name == folder.name
+    and month == key
+    and every entry in recorded { plan.has_entry(entries, entry.row) }
+}
 
 const program_name = "meter-compact"
 

@@ -24,7 +24,7 @@ fn merge(recorded: [Row], delivered: [Row]) -> List<Row> {
   rows.keys().sorted_by(row => (row.reading.start, row.reading.revision))
 }
 
-spec fn has_entry(entries: [Entry], row: Row) -> Bool {
+pub spec fn has_entry(entries: [Entry], row: Row) -> Bool {
   any entry in entries { entry.row == row }
 }
 
