@@ -12,6 +12,7 @@ pub Damaged is Shown {
 }
 
 const misread = "it didn't read back as it was written"
+const unreadable = "its replacement wouldn't read back"
 
 pub fn monthly_name(key: MeterMonth) -> Text { "{key.month}/{key.meter}.csv" }
 
@@ -50,6 +51,15 @@ fn read_ledger(folder: io.Folder, key: MeterMonth) -> List<Entry> {
 }
 
 fn read_monthly(folder: io.Folder, key: MeterMonth) -> List<Row> {
+  claim if succeeds {
+    any read_if_present(source, path) returned found {
+      source.name == folder.name and path == monthly_name(key) and match found {
+        some(contents) => readings.parse_rows(path, contents) returns rows and rows == result
+        none => result.is_empty()
+      }
+    }
+  }
+
   name = monthly_name(key)
   contents = read_if_present(folder, name) else return []
   readings.parse_rows(name, contents) catch e { fail damaged(folder, name, e.text()) }
@@ -64,6 +74,16 @@ pub fn recorded_rows(folder: io.Folder, key: MeterMonth) -> List<Row> {
       and source.name == folder.name
       and month == key
       and result == entries.map(entry => entry.row)
+  }
+
+  // A monthly file can be replaced without losing a reading, since its ledger has them all.
+  claim if succeeds {
+    last read_monthly(source, month) returned monthly
+      and source.name == folder.name
+      and month == key
+      and every ours in monthly {
+        any row in result { row.reading == ours.reading }
+      }
   }
 
   entries = read_ledger(folder, key)
@@ -90,6 +110,26 @@ pub fn recorded_rows(folder: io.Folder, key: MeterMonth) -> List<Row> {
 
 // Replaces a file durably. The old one stays until a draft of the new one has been read back.
 fn save(folder: io.Folder, name: Str, contents: [u8]) {
+  claim before io.Folder.rename(within, draft, replaced, durable, _) {
+    within.name == folder.name
+      and replaced == name
+      and durable
+      and last io.Folder.read(_, checked, _) returned reread
+      and checked == draft
+      and reread == contents
+  }
+
+  claim before io.Folder.remove(_, removed, _) { removed.ends_with(".draft") }
+  claim before io.Folder.stage(_, _, _, draft, _, _, _) { draft.ends_with(".draft") }
+  claim never uses files except [
+    files.read,
+    io.Folder.make_folders,
+    io.Folder.sync,
+    io.Folder.remove,
+    io.Folder.stage,
+    io.Folder.rename,
+  ]
+
   (parent, some(file_name)) = name.cut_last('/') else panic("every file is in a month's folder")
   folder.make_folders(parent)
   if read_if_present(folder, name) is some(saved) and saved == contents {
@@ -108,6 +148,19 @@ fn save(folder: io.Folder, name: Str, contents: [u8]) {
 // Writes a month's two files, and returns the rows that the ledger has when it's read again.
 fn save_and_reread(folder: io.Folder, key: MeterMonth, entries: [Entry]) -> Set<Row> {
   proved require every entry in entries { belongs_to(entry.row.reading, key) }
+
+  // Only this month's two files are replaced, and each by what the entries call for.
+  claim before save(within, name, contents) {
+    within.name == folder.name
+      and if save never called {
+        name == ledger_name(key) and ledger.parse(contents) returns parsed and parsed == entries
+      } else {
+        save returned _
+          and name == monthly_name(key)
+          and contents == readings.encode(resolution.kept_readings(entries)).bytes
+      }
+  }
+
   claim before read_ledger(_, _) { save.calls.size == 2 and save never failed }
   claim if succeeds {
     any read_ledger(_, month) returned reread { month == key and reread == entries }
@@ -123,9 +176,14 @@ fn save_and_reread(folder: io.Folder, key: MeterMonth, entries: [Entry]) -> Set<
     every row: Row { result.has(row) == entries.any(entry => entry.row == row) }
   }
 
+  // Reading the new ledger back comes too late to save the rows that only the old one has.
+  ledger_text = ledger.encode(entries)
+  is_faithful = (ledger.parse(ledger_text) == entries) catch _ { false }
+  if not is_faithful { fail damaged(folder, ledger_name(key), unreadable) }
+
   // The ledger goes first, since `recorded_rows` refuses a monthly file that's ahead of it.
   kept = resolution.kept_readings(entries)
-  save(folder, ledger_name(key), ledger.encode(entries))
+  save(folder, ledger_name(key), ledger_text)
   save(folder, monthly_name(key), readings.encode(kept))
 
   reread = read_ledger(folder, key)

@@ -1,5 +1,6 @@
 import system { FakeDisk }
-import time { YearMonth }
+import time { Date, YearMonth }
+import ./calendar { HalfHour }
 
 with Fs, Disk, FileInfo, FileControl = FakeDisk.new()
 
@@ -58,6 +59,11 @@ test "a ledger that was edited is damage" {
   expect complaint(folder) == "{ledger_path}: {problem}"
 }
 
+test "a monthly file that's cut off is damage" {
+  expect complaint(archive_with(ledger_text, monthly_text.trim_end()))
+    == "{monthly_path}: line 2: the line has no ending, so the file may be cut off"
+}
+
 test "a ledger that can't be read isn't taken for an empty one" {
   folder = archive_with(ledger_text, none)
   Fs.denied = [ledger_path]
@@ -85,6 +91,17 @@ test "a full disk leaves the old ledger, and accounts for nothing" {
   }
 
   expect accounted.rows.is_empty() and io.read_text(ledger_path) == old_ledger
+}
+
+test "a ledger isn't replaced by one that can't be read" {
+  // No delivery can name this half hour, which is in the year -1 in UTC.
+  var entries = ledger.parse(ledger_text)
+  entries[0].row.reading.start = HalfHour { day: Date { year: 0, month: 1, day: 1 }, index: 0 }
+  month = entries[0].row.reading.meter_month()
+  path = "archive/{ledger_name(month)}"
+  Fs.write_file(path, ledger_text)
+  expect save_and_reread(archive_with(none, none), month, entries[..1]) fails Damaged { .. }
+  expect Fs.files[path] == ledger_text.bytes
 }
 
 test "a draft that doesn't read back doesn't replace the old file" {

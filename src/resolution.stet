@@ -137,6 +137,10 @@ pub fn kept_readings(entries: [Entry]) -> List<Reading> {
     if entry.fate is :kept { result.has(entry.row.reading) }
   }
 
+  claim every reading in result {
+    any entry in entries { entry.fate is :kept and entry.row.reading == reading }
+  }
+
   claim result.sum(reading => reading.wh)
     == entries.sum(entry => if entry.fate is :kept { entry.row.reading.wh } else { 0 })
   claim result.size == totals(entries).kept.rows
