@@ -12,16 +12,29 @@ type HalfHourIndex = Int where 0 <= it < half_hours_per_day
 pub data HalfHour { day: Date, index: HalfHourIndex }
 pub HalfHour is Ordered
 
+// The Unix time at which a day begins in Japan.
+spec fn midnight(day: Date) -> Int { (day.day_number() * 24 - 9) * 3600 }
+
 // Returns none if that's outside the years 0 to 9999.
 fn day_in_japan(unix_seconds: Int) -> Date? {
   day_number = (unix_seconds + japan_offset_seconds).floor_div(seconds_per_day)
   Date.from_day_number(try time.DayNumber.of(day_number))
 }
 
-pub fn today(now: Moment) -> Date? { day_in_japan(now.seconds()) }
+pub fn today(now: Moment) -> Date? {
+  claim if result is some(day) { midnight(day) <= now.seconds() < midnight(day) + 24 * 3600 }
+
+  day_in_japan(now.seconds())
+}
 
 // Reads an RFC 3339 time with any offset. Returns none unless a half hour starts at that time.
 pub fn HalfHour.parse(text: Str) -> HalfHour? {
+  claim if result is some(start) {
+    time.Timestamp.parse(text) returns timestamp
+      and timestamp.to_parts() is (seconds, 0)
+      and seconds == midnight(start.day) + start.index * 1800
+  }
+
   timestamp = time.Timestamp.parse(text) catch _ { return none }
   (seconds, nanoseconds) = timestamp.to_parts()
   if nanoseconds != 0 or seconds % seconds_per_half_hour != 0 { return none }

@@ -36,9 +36,16 @@ spec fn is_sorted_into_months(rows: Map<MeterMonth, List<Row>>) -> Bool {
   every key, month in rows { readings.all_belong_to(month, key) }
 }
 
+spec fn has_row(rows: Map<MeterMonth, List<Row>>, row: Row) -> Bool {
+  rows.get(row.reading.meter_month()) is some(month) and month.has(row)
+}
+
 // Splits a delivery's rows among their months.
 fn Contents.add(edit self, name: Str, take rows: List<Row>) {
   claim if is_sorted_into_months(old @rows) { is_sorted_into_months(@rows) }
+  claim every row: Row {
+    has_row(@rows, row) == (has_row(old @rows, row) or (old rows).has(row))
+  }
 
   var months = Set<MeterMonth>()
   for row in take rows {
@@ -53,6 +60,13 @@ fn Contents.add(edit self, name: Str, take rows: List<Row>) {
 // Reads every delivery in the folder and below it. One that can't be read gives no rows at all.
 pub fn scan(folder: io.Folder) -> Contents {
   claim if succeeds { is_sorted_into_months(result.rows) }
+
+  // The months have the rows of the deliveries that were read whole, and no others.
+  claim if succeeds {
+    every row: Row {
+      has_row(result.rows, row) == any read_rows(_, _) returned rows { rows.has(row) }
+    }
+  }
 
   var contents = Contents {}
   entries = folder.walk(

@@ -26,6 +26,11 @@ claim never uses files except [
 
 claim never uses archive.save except [archive.save_and_reread]
 
+// A month is planned from all that the inbox has for it, so no conflict is overlooked.
+claim before plan.plan_month(key, _, delivered, _) {
+  last inbox.scan returned contents and contents.rows.get(key) is some(rows) and rows == delivered
+}
+
 // A month is saved only as it was just planned, and under the meter and month it was planned for.
 claim before archive.save_and_reread(_, key, entries) {
   last plan.plan_month(planned_key, _, _, _) returned planned
@@ -88,6 +93,15 @@ fn apply(inbox_path: Path, archive_path: Path, schedule: Schedule) -> Outcome {
 
 fn run(options: Options) -> Outcome {
   claim if not options.apply { apply never called }
+
+  // Every month is judged by the operator's waiting period and date, or else by the clock.
+  claim before plan.plan_month(_, _, _, schedule) {
+    schedule.wait_days == options.wait_days and match options.today {
+      some(today) => schedule.today == today
+      none => any Clock.now returned now { calendar.today(now) == schedule.today }
+    }
+  }
+
   claim never uses files except [files.read, io.Folder.lock, apply]
 
   (inbox_path, archive_path) = (options.inbox.path(), options.archive.path())
