@@ -1,5 +1,6 @@
 // Decides whether a meter's month closes, and with which rows.
 import ./calendar { Readiness, Schedule }
+import ./coverage { has_reading }
 import ./readings { MeterMonth, Row, all_belong_to }
 import ./resolution { Conflict, Entry }
 
@@ -33,6 +34,18 @@ pub spec fn has_entry(entries: [Entry], row: Row) -> Bool {
 pub fn plan_month(key: MeterMonth, recorded: [Row], delivered: [Row], schedule: Schedule) -> Plan {
   proved require all_belong_to(recorded, key) and all_belong_to(delivered, key)
   spec merged = merge(recorded, delivered)
+  spec positions = coverage.positions(key.month)
+  claim result.half_hours
+    == positions.count(at => has_reading(recorded, at) or has_reading(delivered, at))
+
+  // A month with a gap gets its whole waiting period, and one without doesn't have to wait.
+  spec is_over = schedule.today.day_number() > key.month.last_day().day_number()
+  spec has_gap = any at in positions {
+    not has_reading(recorded, at) and not has_reading(delivered, at)
+  }
+
+  claim (result.readiness is :complete) == (is_over and not has_gap)
+
   claim result.readiness == schedule.readiness(key.month, result.half_hours)
   claim (result.decision is :hold(_)) == resolution.has_conflict(merged)
   claim (result.decision is :close(_))
@@ -52,7 +65,17 @@ pub fn plan_month(key: MeterMonth, recorded: [Row], delivered: [Row], schedule: 
   }
 
   rows = merge(recorded, delivered)
-  half_hours = Set.of(rows.map(row => row.reading.start)).size
+  half_hours = coverage.count(key, rows)
+  prove every at in positions {
+    has_reading(rows, at) == (has_reading(recorded, at) or has_reading(delivered, at))
+  }
+
+  proof count_same(
+    positions,
+    at => has_reading(rows, at),
+    at => has_reading(recorded, at) or has_reading(delivered, at),
+  )
+  prove (half_hours == positions.size) == not has_gap
   readiness = schedule.readiness(key.month, half_hours)
   entries = resolution.resolve(rows) catch unresolved {
     return Plan { half_hours, readiness, decision: :hold(unresolved.conflicts) }

@@ -1,0 +1,57 @@
+// Counts how many of a month's half hours have a reading.
+import time { YearMonth }
+import ./calendar { HalfHour }
+import ./readings { MeterMonth, Row, all_belong_to }
+
+// A month's half hours are numbered from 0, in order of time.
+spec fn position(start: HalfHour) -> Int { (start.day.day - 1) * 48 + start.index }
+
+pub spec fn positions(month: YearMonth) -> [Int] {
+  range_list(0, time.days_in_month(month.year, month.month) * 48)
+}
+
+pub spec fn has_reading(rows: [Row], at: Int) -> Bool {
+  any row in rows { position(row.reading.start) == at }
+}
+
+pub fn count(key: MeterMonth, rows: [Row]) -> Size {
+  proved require all_belong_to(rows, key)
+  claim result == positions(key.month).count(at => has_reading(rows, at))
+
+  starts = Set.of(rows.map(row => row.reading.start))
+  spec distinct = starts.keys()
+  prove every start in distinct {
+    any row in rows { row.reading.start == start }
+  }
+
+  prove every row in rows { distinct.has(row.reading.start) }
+  prove every start in distinct {
+    start.day.year == key.month.year and start.day.month == key.month.month
+  }
+
+  proof count_positions(distinct, positions(key.month).size)
+  proof count_same(
+    positions(key.month),
+    at => has_reading(rows, at),
+    at => any start in distinct { position(start) == at },
+  )
+  starts.size
+}
+
+// Half hours that all differ fill as many positions as there are of them.
+proof fn count_positions(starts: [HalfHour], end: Int) {
+  require end >= 0, starts.all_distinct(start => position(start))
+  require every start in starts { 0 <= position(start) < end }
+  claim starts.size == range_list(0, end).count(at => any start in starts { position(start) == at })
+
+  if starts.last() is some(last) {
+    earlier = starts[..starts.size - 1]
+    count_positions(earlier, end)
+    count_differs_at(
+      range_list(0, end),
+      position(last),
+      at => any start in starts { position(start) == at },
+      at => any start in earlier { position(start) == at },
+    )
+  }
+}
