@@ -2,7 +2,6 @@
 import sim
 import server/scenarios { CommandResult, check_concurrent, read_file, run_command, write_file }
 import ./helpers { all_files, compact, deliver, deliver_sample, header, names_in }
-import ./model { Day, Few, Model, Value }
 
 fn with_tool(scene: fn()) { scenarios.run(main, autostart: false, scene) }
 
@@ -269,31 +268,5 @@ test "if a file is spoiled as it's written, its originals stay" with scenarios {
     is_spoiled =
       all_files().any((path, contents) => path.starts_with("out/") and contents.contains(",1,9"))
     expect names_in("in") == if is_spoiled { ["1.csv"] } else { [] }
-  })
-}
-
-type Step = deliver(file: Few, first: Value, second: Value?) | apply(Day)
-
-test "any history of deliveries and runs matches a simple model" (steps: List<Step>)
-    with scenarios {
-  with_tool(() => {
-    var model = Model.new()
-    scenarios.main_host().run_function(() => io.make_folders("in"))
-    for step in steps + [:apply(:late)] {
-      match step {
-        :deliver(file, first, second) => {
-          values: List<Value> = if second is some(value) { [first, value] } else { [first] }
-          model.deliver(file, values)
-          rows = values.map(v => "{v.roof.id},{v.start.delivered_as},{v.revision},{v.wh}")
-          deliver("{file}.csv", rows.map(row => row[..]))
-        }
-        :apply(day) => {
-          expect run_command("in out --apply --today {day.date}").exit_code == model.apply(day)
-          expect names_in("in") == model.inbox_names()
-          expect names_in("out") == model.archive().keys().sorted()
-          for name, text in model.archive() { expect read_file("out/{name}") == text }
-        }
-      }
-    }
   })
 }

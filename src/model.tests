@@ -6,100 +6,162 @@ pub table Roof | id: Str {
   west         | "west"
 }
 
-// The half hours around the end of November. One is delivered in UTC.
-pub table Start | delivered_as: Str           | in_japan: Str               | month: Str {
-  noon          | "2026-11-30T12:00:00+09:00" | "2026-11-30T12:00:00+09:00" | "2026-11"
-  last          | "2026-11-30T23:30:00+09:00" | "2026-11-30T23:30:00+09:00" | "2026-11"
-  midnight      | "2026-11-30T15:00:00Z"      | "2026-12-01T00:00:00+09:00" | "2026-12"
+// `last_day` counts from the last day of November.
+table Month | text: Str | half_hours: Int | last_day: Int {
+  november  | "2026-11" | 1440            | 0
+  december  | "2026-12" | 1488            | 31
 }
 
-// `waited_out` lists the months that are past their waiting period on that day.
-pub table Day | date: Str    | waited_out: Str {
-  early       | "2026-12-07" | ""
-  middle      | "2026-12-08" | "2026-11"
-  late        | "2027-01-08" | "2026-11 2026-12"
+// The half hours around the end of November. One is delivered in UTC.
+pub table Start | delivered_as: Str           | in_japan: Str {
+  noon          | "2026-11-30T12:00:00+09:00" | "2026-11-30T12:00:00+09:00"
+  last          | "2026-11-30T23:30:00+09:00" | "2026-11-30T23:30:00+09:00"
+  midnight      | "2026-11-30T15:00:00Z"      | "2026-12-01T00:00:00+09:00"
+}
+
+// The days on which a month or a waiting period ends, and the days after them.
+pub table Day | date: Str    | number: Int {
+  november_30 | "2026-11-30" | 0
+  december_1  | "2026-12-01" | 1
+  december_7  | "2026-12-07" | 7
+  december_8  | "2026-12-08" | 8
+  december_31 | "2026-12-31" | 31
+  january_1   | "2027-01-01" | 32
+  january_7   | "2027-01-07" | 38
+  january_8   | "2027-01-08" | 39
+}
+
+pub table Wait | option: Str       | days: Int {
+  usual        | ""                | 7
+  zero         | " --wait-days 0"  | 0
+  long         | " --wait-days 31" | 31
 }
 
 pub type Few = Int where 0 <= it <= 2
 pub data Value { roof: Roof, start: Start, revision: Few, wh: Few }
-data Line { value: Value, file: Few, number: Int }
+pub data Reading { roof: Roof, start: Text, revision: Int, wh: Int }
+data Line { reading: Reading, source: Text, number: Int }
 
-pub type Model { inbox: Map<Few, List<Value>> = Map(), recorded: List<Line> = [] }
+pub fn Value.reading(self) -> Reading {
+  Reading { roof: @roof, start: @start.in_japan, revision: @revision, wh: @wh }
+}
+
+pub fn Reading.cells(self) -> Text { "{@roof.id},{@start},{@revision},{@wh}" }
+
+fn Reading.is_in(self, roof: Roof, month: Month) -> Bool {
+  @roof == roof and @start.starts_with(month.text)
+}
+
+pub type Delivery = good(List<Reading>) | bad
+
+// `recorded` has the rows of each month that has closed, in the ledger's order.
+pub type Model {
+  inbox: Map<Text, Delivery> = Map(),
+  recorded: Map<(Month, Roof), List<Line>> = Map(),
+}
 
 pub fn Model.new() -> Model { Model {} }
 
-pub fn Model.deliver(edit self, file: Few, values: [Value]) { @inbox[file] = copy values }
+pub fn Model.deliver(edit self, name: Str, take delivery: Delivery) { @inbox[name] = delivery }
 
-fn is_in(value: Value, roof: Roof, month: Str) -> Bool {
-  value.roof == roof and value.start.month == month
+pub fn Model.take_out(edit self, name: Str) { _ = @inbox.swap_remove(name) }
+
+pub fn Model.inbox_names(self) -> List<Text> { @inbox.keys().sorted() }
+
+pub fn Model.bad_names(self) -> List<Text> { @inbox_names().filter(name => @inbox[name] is :bad) }
+
+fn Model.lines_of(self, name: Str, roof: Roof, month: Month) -> List<Line> {
+  :good(readings) = @inbox[name] else return []
+  var lines = List<Line>()
+  for at, reading in readings {
+    if reading.is_in(roof, month) { lines.push(Line { reading, source: name, number: at + 2 }) }
+  }
+
+  lines
 }
 
-fn is_superseded(value: Value, lines: [Line]) -> Bool {
-  lines.any(other => other.value.start == value.start and other.value.revision > value.revision)
-}
+// A month as a run finds it. `lines` are in order of time, and then of revision.
+data Review { month: Month, roof: Roof, lines: List<Line>, originals: List<Text> }
 
-fn has_conflict(lines: [Line]) -> Bool {
-  lines.any(
-    a => not is_superseded(a.value, lines) and lines.any(b => {
-      a.value.start == b.value.start
-        and a.value.revision == b.value.revision
-        and a.value.wh != b.value.wh
-    })
-  )
-}
-
-// Runs with --apply, and returns the exit code.
-pub fn Model.apply(edit self, day: Day) -> Int {
-  var exit_code = 0, staying = Set<Few>()
-  for roof in Roof.all {
-    for month in ["2026-11", "2026-12"] {
-      var delivered = List<Line>()
-      for file in @inbox.keys().sorted() {
-        for at, value in @inbox[file] {
-          if is_in(value, roof, month) { delivered.push(Line { value, file, number: at + 2 }) }
-        }
-      }
-
-      earlier = @recorded.filter(line => is_in(line.value, roof, month))
-      is_held = has_conflict(earlier + delivered)
-      if is_held { exit_code = 1 }
-      for line in delivered {
-        if is_held or not day.waited_out.contains(month) {
-          staying.add(line.file)
-        } else if not @recorded.has(line) {
-          @recorded.push(line)
-        }
-      }
+// Returns the months that have a row in the inbox.
+fn Model.reviews(self) -> List<Review> {
+  var reviews = List<Review>()
+  for month in Month.all {
+    for roof in Roof.all {
+      originals = @inbox_names().filter(name => not @lines_of(name, roof, month).is_empty())
+      if originals.is_empty() { continue }
+      delivered = originals.flat_map(name => @lines_of(name, roof, month))
+      once_each = Set.of((@recorded.get((month, roof)) else []) + delivered).keys()
+      lines = once_each.sorted_by(line => (line.reading.start[..], line.reading.revision))
+      reviews.push(Review { month, roof, lines, originals })
     }
   }
 
-  @inbox.retain((file, _) => staying.has(file))
-  exit_code
+  reviews
 }
 
-pub fn Model.inbox_names(self) -> List<Text> { @inbox.keys().sorted().map(file => "{file}.csv") }
+// Pairs each line with the one that counts for its half hour.
+fn with_winners(lines: [Line]) -> List<(Line, Line)> {
+  var pairs = List<(Line, Line)>()
+  for rivals in lines.chunks_by(line => line.reading.start[..]) {
+    highest = rivals[rivals.size - 1].reading.revision
+    winner = rivals.filter(line => line.reading.revision == highest)[0]
+    for line in rivals { pairs.push((line, winner)) }
+  }
+
+  pairs
+}
+
+fn fate(line: Line, winner: Line) -> Str {
+  if line == winner { return "kept" }
+  if line.reading == winner.reading { return "repeated" }
+  if line.reading.revision < winner.reading.revision { "superseded" } else { "conflict" }
+}
+
+fn Review.with_fate(self, wanted: Str) -> List<(Line, Line)> {
+  with_winners(@lines).filter(((line, winner)) => fate(line, winner) == wanted)
+}
+
+fn Review.half_hours(self) -> Int { @with_fate("kept").size }
+
+fn Review.is_held(self) -> Bool { not @with_fate("conflict").is_empty() }
+
+fn Review.is_complete(self) -> Bool { @half_hours() == @month.half_hours }
+
+fn Review.closes(self, day: Day, wait: Wait) -> Bool {
+  days_to_wait = if @is_complete() { 0 } else { wait.days }
+  not @is_held() and day.number > @month.last_day + days_to_wait
+}
+
+pub fn Model.exit_code(self) -> Int {
+  if @reviews().any(review => review.is_held()) or not @bad_names().is_empty() { 1 } else { 0 }
+}
+
+pub fn Model.apply(edit self, day: Day, wait: Wait) {
+  var staying = @bad_names()
+  for review in @reviews() {
+    if review.closes(day, wait) {
+      @recorded[(review.month, review.roof)] = review.lines
+    } else {
+      staying.extend(review.originals)
+    }
+  }
+
+  @inbox.retain((name, _) => staying.has(name))
+}
 
 // Returns the contents of each file that the archive should have, by its name.
 pub fn Model.archive(self) -> Map<Text, Text> {
-  var files = Map<Text, Text>(), kept = List<Value>()
-  for line in @recorded.sorted_by(line => (Int(line.value.start), line.value.revision)) {
-    value = line.value
-    name = "{value.start.month}/{value.roof.id}.csv"
-    cells = "{value.roof.id},{value.start.in_japan},{value.revision},{value.wh}"
-    fate = if is_superseded(value, @recorded.filter(other => other.value.roof == value.roof)) {
-      "superseded"
-    } else if kept.has(value) {
-      "repeated"
-    } else {
-      "kept"
+  var files = Map<Text, Text>()
+  for (month, roof), lines in @recorded {
+    var monthly = "meter,start,revision,wh\n", ledger = "meter,start,revision,wh,fate,source,line\n"
+    for (line, winner) in with_winners(lines) {
+      ledger.add("{line.reading.cells()},{fate(line, winner)},{line.source},{line.number}\n")
+      if line == winner { monthly.add("{line.reading.cells()}\n") }
     }
 
-    files.get_or_insert("ledgers/{name}", "meter,start,revision,wh,fate,source,line\n")
-      .add("{cells},{fate},{line.file}.csv,{line.number}\n")
-    if fate == "kept" {
-      kept.push(value)
-      files.get_or_insert(name, "meter,start,revision,wh\n").add("{cells}\n")
-    }
+    files["{month.text}/{roof.id}.csv"] = monthly
+    files["ledgers/{month.text}/{roof.id}.csv"] = ledger
   }
 
   files

@@ -1,0 +1,80 @@
+// Runs the real main through generated histories, and compares each step with the model.
+import io
+import server/scenarios { main_host, read_file, run_command, write_file }
+import ./helpers { header, names_in }
+import ./main
+import ./model { Day, Few, Model, Reading, Roof, Value, Wait }
+
+// Each follows a good row, which then mustn't count.
+table Flaw   | ending: Str {
+  bad_number | "east,2026-11-30T12:00:00+09:00,1,ten\n"
+  bad_time   | "east,2026-11-30T12:10:00+09:00,1,1\n"
+  cut_off    | "east,2026-11-30T12:00:00+09:00,1,1"
+}
+
+type Step =
+  | deliver(file: Few, Value)
+  | deliver_two(file: Few, Value, Value)
+  | deliver_bad(file: Few, Value, Flaw)
+  | take_out(file: Few)
+  | apply(Day, Wait)
+
+fn row_text(value: Value) -> Text {
+  "{value.roof.id},{value.start.delivered_as},{value.revision},{value.wh}\n"
+}
+
+fn expect_same_files(model: Model) {
+  archive = model.archive()
+  expect names_in("in") == model.inbox_names()
+  expect names_in("out") == archive.keys().sorted()
+  for name, text in archive { expect read_file("out/{name}") == text }
+}
+
+fn deliver(edit model: Model, file: Few, values: [Value]) {
+  model.deliver("{file}.csv", :good(values.map(value => value.reading())))
+  write_file("in/{file}.csv", header + values.map(value => row_text(value)).join(""))
+}
+
+fn apply(edit model: Model, day: Day, wait: Wait) {
+  result = run_command("in out --today {day.date}{wait.option} --apply")
+  expect result.exit_code == model.exit_code()
+  expect result.stderr.lines().map(line => Text(line.cut_text(": line ").0))
+    == model.bad_names().map(name => "meter-compact: in/{name}")
+  model.apply(day, wait)
+  expect_same_files(model)
+}
+
+fn take_step(edit model: Model, step: Step) {
+  match step {
+    :deliver(file, value) => deliver(edit model, file, [value])
+    :deliver_two(file, first, second) => deliver(edit model, file, [first, second])
+    :deliver_bad(file, value, flaw) => {
+      model.deliver("{file}.csv", :bad)
+      write_file("in/{file}.csv", "{header}{row_text(value)}{flaw.ending}")
+    }
+    :take_out(file) => {
+      model.take_out("{file}.csv")
+      main_host().run_function(() => io.remove("in/{file}.csv"))
+    }
+    :apply(day, wait) => apply(edit model, day, wait)
+  }
+}
+
+// Starts with `first.csv` in the inbox, unless there are no such readings.
+fn check_history(first: [Reading], steps: [Step]) {
+  scenarios.run(main.main, autostart: false, () => {
+    var model = Model.new()
+    main_host().run_function(() => io.make_folders("in"))
+    if not first.is_empty() {
+      model.deliver("first.csv", :good(copy first))
+      write_file("in/first.csv", header + first.map(reading => "{reading.cells()}\n").join(""))
+    }
+
+    for step in steps { take_step(edit model, step) }
+  })
+}
+
+test "any history of deliveries and runs matches a simple model" (steps: List<Step>)
+    with scenarios {
+  check_history([], steps + [:apply(:january_8, :usual)])
+}
