@@ -1,5 +1,5 @@
 // Helpers for the tests that run main on a simulated machine.
-import server/scenarios { main_host, write_file }
+import server/scenarios { CommandResult, main_host, run_command, write_file }
 
 pub const header = "meter,start,revision,wh\n"
 
@@ -23,4 +23,45 @@ pub fn names_in(folder: Str) -> List<Text> {
     .keys()
     .filter_map(path => path.strip_prefix("{folder}/").map(name => Text(name)))
     .sorted()
+}
+
+fn listed(report: Str, label: Str) -> List<Text> {
+  report.lines().filter_map(line => line.strip_prefix("  {label} ").map(rest => Text(rest.trim())))
+}
+
+fn in_past_tense(preview: Str) -> Text {
+  preview
+    .replace(": would close, ", ": closed, ")
+    .replace("Would close ", "Closed ")
+    .replace(", remove ", ", removed ")
+    .replace(" and leave ", " and left ")
+    .replace("Nothing was changed. To go ahead, add --apply.\n", "")
+}
+
+// Previews a command and then applies it, and checks on the disk that it did just what the preview
+// said. Returns the preview.
+pub fn preview_and_apply(command: Str) -> CommandResult {
+  before = all_files()
+  preview = run_command(command)
+  expect all_files() == before
+
+  expect run_command("{command} --apply")
+    == CommandResult { ..preview, stdout: in_past_tense(preview.stdout) }
+
+  // A file that's named may already have been right, so it needn't have changed.
+  after = all_files()
+  var expected = copy before
+  for name in listed(preview.stdout, "monthly file") {
+    for path in ["out/{name}", "out/ledgers/{name}"] {
+      expect after.has(path)
+      expected[path] = after[path]
+    }
+  }
+
+  for name in Set.of(listed(preview.stdout, "replaces")) {
+    expect expected.swap_remove("in/{name}") is not none
+  }
+
+  expect after == expected
+  preview
 }

@@ -1,7 +1,7 @@
 // Runs the real main through generated histories, and compares each step with the model.
 import io
-import server/scenarios { main_host, read_file, run_command, write_file }
-import ./helpers { header, names_in }
+import server/scenarios { CommandResult, main_host, read_file, run_command, write_file }
+import ./helpers { header, names_in, preview_and_apply }
 import ./main
 import ./model { Day, Few, Model, Reading, Roof, Value, Wait }
 
@@ -17,6 +17,7 @@ type Step =
   | deliver_two(file: Few, Value, Value)
   | deliver_bad(file: Few, Value, Flaw)
   | take_out(file: Few)
+  | preview(Day, Wait)
   | apply(Day, Wait)
 
 fn row_text(value: Value) -> Text {
@@ -35,13 +36,13 @@ fn deliver(edit model: Model, file: Few, values: [Value]) {
   write_file("in/{file}.csv", header + values.map(value => row_text(value)).join(""))
 }
 
-fn apply(edit model: Model, day: Day, wait: Wait) {
-  result = run_command("in out --today {day.date}{wait.option} --apply")
+fn command(day: Day, wait: Wait) -> Text { "in out --today {day.date}{wait.option}" }
+
+fn expect_same_preview(result: CommandResult, model: Model, day: Day, wait: Wait) {
+  expect result.stdout.lines().map(line => Text(line)) == model.preview(day, wait)
   expect result.exit_code == model.exit_code()
   expect result.stderr.lines().map(line => Text(line.cut_text(": line ").0))
     == model.bad_names().map(name => "meter-compact: in/{name}")
-  model.apply(day, wait)
-  expect_same_files(model)
 }
 
 fn take_step(edit model: Model, step: Step) {
@@ -56,7 +57,15 @@ fn take_step(edit model: Model, step: Step) {
       model.take_out("{file}.csv")
       main_host().run_function(() => io.remove("in/{file}.csv"))
     }
-    :apply(day, wait) => apply(edit model, day, wait)
+    :preview(day, wait) => {
+      expect_same_preview(run_command(command(day, wait)), model, day, wait)
+      expect_same_files(model)
+    }
+    :apply(day, wait) => {
+      expect_same_preview(preview_and_apply(command(day, wait)), model, day, wait)
+      model.apply(day, wait)
+      expect_same_files(model)
+    }
   }
 }
 

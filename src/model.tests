@@ -166,3 +166,67 @@ pub fn Model.archive(self) -> Map<Text, Text> {
 
   files
 }
+
+fn Review.standing(self, day: Day, wait: Wait) -> Text {
+  conflicts = @with_fate("conflict").size
+  if conflicts > 0 { return "held open by {conflicts.with_noun("conflict")}" }
+  if @closes(day, wait) {
+    return if @is_complete() {
+      "would close, complete"
+    } else {
+      "would close, past its waiting period"
+    }
+  }
+
+  if day.number <= @month.last_day { return "open, the month isn't over" }
+  closing_day = @month.last_day + wait.days + 1
+  "open, waiting {(closing_day - day.number).with_noun("more day")}"
+}
+
+// The lines that a month has in a preview, apart from its originals.
+fn Review.description(self, day: Day, wait: Wait) -> List<Text> {
+  coverage = "{@half_hours().with_commas()} of {@month.half_hours.with_commas()} half hours"
+  var lines: List<Text> = ["{@roof.id} {@month.text}: {@standing(day, wait)} ({coverage})"]
+  for (line, winner) in @with_fate("conflict") {
+    lines.push(
+      "  {line.reading.start} revision {line.reading.revision}: "
+        + "{winner.reading.wh} Wh in {winner.source} line {winner.number}, "
+        + "but {line.reading.wh} Wh in {line.source} line {line.number}"
+    )
+  }
+
+  if not @closes(day, wait) { return lines }
+  lines.push("  monthly file  {@month.text}/{@roof.id}.csv")
+  for name in ["kept", "repeated", "superseded"] {
+    rows = @with_fate(name)
+    wh = rows.sum(((line, _)) => line.reading.wh)
+    lines.push("  {name.pad_end(14)}{rows.size.with_noun("row")}, {wh.with_commas()} Wh")
+  }
+
+  lines
+}
+
+// Returns the lines that a preview should print.
+pub fn Model.preview(self, day: Day, wait: Wait) -> List<Text> {
+  closing = @reviews().filter(review => review.closes(day, wait))
+  open = @reviews().filter(review => not review.closes(day, wait))
+  var lines = List<Text>(), replaced = Set<Text>()
+  for review in @reviews() {
+    lines.extend(review.description(day, wait))
+    if not review.closes(day, wait) { continue }
+    for name in review.originals {
+      if open.first_where(other => other.originals.has(name)) is some(other) {
+        lines.push("  leaves        {name}, until {other.roof.id} {other.month.text} closes")
+      } else {
+        lines.push("  replaces      {name}")
+        replaced.add(name)
+      }
+    }
+  }
+
+  staying = @inbox.size - @bad_names().size - replaced.size
+  (months, originals) = (closing.size.with_noun("month"), replaced.size.with_noun("original"))
+  lines.push("Would close {months}, remove {originals} and leave {staying}.")
+  lines.push("Nothing was changed. To go ahead, add --apply.")
+  lines
+}
