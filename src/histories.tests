@@ -87,3 +87,51 @@ test "any history of deliveries and runs matches a simple model" (steps: List<St
     with scenarios {
   check_history([], steps + [:apply(:january_8, :usual)])
 }
+
+// The east roof's November, apart from its last half hour.
+fn nearly_a_month() -> List<Reading> {
+  List.filled_by(1439, at => {
+    (day, hour, minute) = (at / 48 + 1, at % 48 / 2, at % 2 * 30)
+    start = "2026-11-{day.zero_pad(2)}T{hour.zero_pad(2)}:{minute.zero_pad(2)}:00+09:00"
+    Reading { roof: :east, start, revision: 1, wh: at % 3 }
+  })
+}
+
+const last_half_hour = Value { roof: :east, start: :last, revision: 1, wh: 1 }
+
+// A step takes far longer with a whole month of rows.
+type FewSteps = List<Step> where it.size <= 4
+
+test "so does a history in which a month becomes complete" (
+  earlier: FewSteps,
+  day: Day,
+  wait: Wait,
+  later: FewSteps,
+) with scenarios {
+  set_time_limit(120s)
+  completion: List<Step> = [:deliver(0, last_half_hour), :apply(day, wait)]
+  check_history(nearly_a_month(), earlier + completion + later)
+}
+
+test "only its own last half hour completes a month, and a conflict still holds it" with scenarios {
+  set_time_limit(120s)
+  check_history(nearly_a_month(), [
+    :deliver_two(
+      0,
+      Value { ..last_half_hour, roof: :west },
+      Value { ..last_half_hour, start: :midnight },
+    ),
+    :deliver_bad(1, last_half_hour, :cut_off),
+    :apply(:december_1, :usual),
+    :deliver(1, last_half_hour),
+    :apply(:november_30, :zero),
+    :deliver(2, Value { ..last_half_hour, wh: 2 }),
+    :apply(:december_1, :usual),
+    :take_out(2),
+    :apply(:december_1, :long),
+
+    // Now it's the ledger that makes the month complete.
+    :deliver(2, Value { ..last_half_hour, revision: 2 }),
+    :apply(:december_1, :long),
+  ])
+}
