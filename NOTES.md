@@ -22,7 +22,7 @@
 - A month is left alone and reported if its monthly file has a reading that its ledger lacks, or if the ledger contradicts itself. A monthly file that's missing or behind is made again when the month next has a row in the inbox.
 - Only months that have a row in the inbox are looked at.
 - Hidden files and folders, links and files that aren't `.csv` are ignored. The inbox's folders are never removed.
-- An original is renamed to `NAME.clearing` just before it's removed. One that a crash leaves so is still a delivery.
+- An original is renamed to `NAME.clearing` just before it's removed, with another `.clearing` for as long as that name is taken. One that a crash leaves so is still a delivery.
 - An original that has gained or changed rows during the run stays, and is reported. So does one that's open for writing, where the system can tell.
 - The inbox and the archive can't be inside one another. A run that finds either in use by an `--apply` exits with 2 at once, and so does an `--apply` that finds a preview running.
 - The archive's files are for programs, so cells aren't escaped for spreadsheets.

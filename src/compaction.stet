@@ -87,8 +87,7 @@ fn clear_original(deliveries: io.Folder, name: Str, accounted: archive.Accounted
 }
 
 fn Outcome.clear_originals(edit self, deliveries: io.Folder, accounted: archive.Accounted) {
-  // In reverse, a file that a crash left set aside goes before a newer one that needs its place.
-  for original in reverse @originals {
+  for original in @originals {
     if @open_month_of(original) is not none { continue }
     reason = clear_original(deliveries, original.name, accounted) else continue
     @uncleared.add(original.name)

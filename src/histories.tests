@@ -17,6 +17,7 @@ type Step =
   | deliver_two(file: Few, Value, Value)
   | deliver_bad(file: Few, Value, Flaw)
   | take_out(file: Few)
+  | set_aside(file: Few)  // as a run that's killed may leave it
   | preview(Day, Wait)
   | apply(Day, Wait)
 
@@ -34,6 +35,14 @@ fn expect_same_files(model: Model) {
 fn deliver(edit model: Model, file: Few, values: [Value]) {
   model.deliver("{file}.csv", :good(values.map(value => value.reading())))
   write_file("in/{file}.csv", header + values.map(value => row_text(value)).join(""))
+}
+
+fn set_aside(edit model: Model, name: Str) {
+  if not model.has(name) { return }
+  var new_name = Text(name)
+  while model.has(new_name) { new_name.add(".clearing") }
+  model.rename(name, new_name)
+  main_host().run_function(() => io.rename("in/{name}", "in/{new_name}"))
 }
 
 fn command(day: Day, wait: Wait) -> Text { "in out --today {day.date}{wait.option}" }
@@ -57,6 +66,7 @@ fn take_step(edit model: Model, step: Step) {
       model.take_out("{file}.csv")
       main_host().run_function(() => io.remove("in/{file}.csv"))
     }
+    :set_aside(file) => set_aside(edit model, "{file}.csv")
     :preview(day, wait) => {
       expect_same_preview(run_command(command(day, wait)), model, day, wait)
       expect_same_files(model)

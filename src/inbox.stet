@@ -3,8 +3,8 @@ import io
 import ./archive { Accounted }
 import ./readings { MeterMonth, Row }
 
-// An original has this after its name while it's being cleared. If a crash leaves it so, it's still
-// a delivery, and its rows still go by the old name.
+// An original has this after its name while it's being cleared, more than once if that name is
+// taken. If a crash leaves it so, it's still a delivery, and its rows still go by the old name.
 const set_aside_suffix = ".clearing"
 
 // A delivery, and the months that its rows belong to.
@@ -20,7 +20,11 @@ pub data Contents {
 // Uploaders such as rsync keep their unfinished files under hidden names.
 fn is_hidden(name: Str) -> Bool { name.starts_with(".") or name.contains("/.") }
 
-fn source_name(name: Str) -> Str { name.trim_suffix(set_aside_suffix) }
+fn source_name(name: Str) -> Str {
+  var source = name
+  while source.strip_suffix(set_aside_suffix) is some(rest) { source = rest }
+  source
+}
 
 fn is_delivery(entry: io.Entry) -> Bool {
   entry.stat.kind is :file
@@ -112,6 +116,21 @@ fn remove_if_accounted(folder: io.Folder, name: Str, accounted: Accounted) -> Bo
   true
 }
 
+// Returns the file's new name. One that an earlier run set aside may still be waiting for its
+// month, and mustn't hold this one up.
+fn move_aside(folder: io.Folder, name: Str) -> Text {
+  var set_aside = Text(name)
+  if name.ends_with(set_aside_suffix) { return set_aside }
+  loop {
+    set_aside.add(set_aside_suffix)
+    folder.rename_new(name, set_aside, durable: false) catch io.Error { reason: :exists, .. } {
+      continue
+    }
+
+    return set_aside
+  }
+}
+
 fn put_back(folder: io.Folder, set_aside: Str, name: Str) {
   if set_aside == name { return }
 
@@ -123,8 +142,7 @@ fn put_back(folder: io.Folder, set_aside: Str, name: Str) {
 // renamed before it's checked, so that a roof which delivers under the same name between the check
 // and the removal can't lose the new file.
 pub fn clear(folder: io.Folder, name: Str, accounted: Accounted) -> Bool {
-  set_aside = "{source_name(name)}{set_aside_suffix}"
-  if set_aside != name { folder.rename_new(name, set_aside, durable: false) }
+  set_aside = move_aside(folder, name)
   was_removed = remove_if_accounted(folder, set_aside, accounted)
   if not was_removed { put_back(folder, set_aside, name) }
   was_removed

@@ -1,7 +1,9 @@
 // These tests run the real main on a simulated machine.
 import sim
 import server/scenarios { CommandResult, check_concurrent, read_file, run_command, write_file }
-import ./helpers { all_files, compact, deliver, deliver_sample, header, names_in }
+import ./helpers {
+  all_files, compact, deliver, deliver_sample, header, names_in, preview_and_apply,
+}
 
 fn with_tool(scene: fn()) { scenarios.run(main, autostart: false, scene) }
 
@@ -179,6 +181,25 @@ test "an original that a crash left set aside is cleared under its old name" wit
     expect names_in("in").is_empty()
     ledger = read_file("out/ledgers/2026-11/a.csv") else panic("the month has closed")
     expect ledger.contains(",1,10,superseded,1.csv,2\n") and ledger.contains(",2,11,kept,1.csv,2\n")
+  })
+}
+
+test "one that has to stay set aside doesn't keep a newer one of its name" with scenarios {
+  is_interrupted = each(false, true)
+  with_tool(() => {
+    deliver("1.csv.clearing", ["a,2026-12-01T12:00:00+09:00,1,10"])
+    deliver("1.csv", ["a,2026-11-01T12:00:00+09:00,1,11"])
+    before = read_file("in/1.csv.clearing")
+    if is_interrupted {
+      simulate(() => { _ = run_command("{compact} --apply") })
+      expect run_command("{compact} --apply").exit_code == 0
+    } else {
+      expect preview_and_apply(compact).exit_code == 0
+    }
+
+    expect names_in("in") == ["1.csv.clearing"] and read_file("in/1.csv.clearing") == before
+    expect read_file("out/ledgers/2026-11/a.csv")
+      == "meter,start,revision,wh,fate,source,line\na,2026-11-01T12:00:00+09:00,1,11,kept,1.csv,2\n"
   })
 }
 

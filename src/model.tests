@@ -66,15 +66,22 @@ pub fn Model.deliver(edit self, name: Str, take delivery: Delivery) { @inbox[nam
 
 pub fn Model.take_out(edit self, name: Str) { _ = @inbox.swap_remove(name) }
 
+pub fn Model.has(self, name: Str) -> Bool { @inbox.has(name) }
+
+pub fn Model.rename(edit self, name: Str, new_name: Str) {
+  @inbox[new_name] = @inbox.swap_remove(name) else panic("the file is in the inbox")
+}
+
 pub fn Model.inbox_names(self) -> List<Text> { @inbox.keys().sorted() }
 
 pub fn Model.bad_names(self) -> List<Text> { @inbox_names().filter(name => @inbox[name] is :bad) }
 
 fn Model.lines_of(self, name: Str, roof: Roof, month: Month) -> List<Line> {
   :good(readings) = @inbox[name] else return []
+  source = name.replace(".clearing", "")
   var lines = List<Line>()
   for at, reading in readings {
-    if reading.is_in(roof, month) { lines.push(Line { reading, source: name, number: at + 2 }) }
+    if reading.is_in(roof, month) { lines.push(Line { reading, source, number: at + 2 }) }
   }
 
   lines
