@@ -162,13 +162,18 @@ fn save_and_reread(folder: io.Folder, key: MeterMonth, entries: [Entry]) -> Set<
   }
 
   claim before read_ledger(_, _) { save.calls.size == 2 and save never failed }
+  claim before read_monthly(_, _) { save.calls.size == 2 }
   claim if succeeds {
-    any read_ledger(_, month) returned reread { month == key and reread == entries }
+    any read_ledger(source, month) returned reread {
+      source.name == folder.name and month == key and reread == entries
+    }
   }
 
   claim if succeeds {
-    any read_monthly(_, month) returned reread {
-      month == key and reread.map(row => row.reading) == resolution.kept_readings(entries)
+    any read_monthly(source, month) returned reread {
+      source.name == folder.name
+        and month == key
+        and reread.map(row => row.reading) == resolution.kept_readings(entries)
     }
   }
 

@@ -33,6 +33,15 @@ fn is_delivery(entry: io.Entry) -> Bool {
 }
 
 fn read_rows(folder: io.Folder, name: Str) -> List<Row> {
+  claim if succeeds {
+    any io.Folder.read(source, path, _) returned contents {
+      source.name == folder.name
+        and path == name
+        and readings.parse_rows(source_name(name), contents) returns rows
+        and rows == result
+    }
+  }
+
   readings.parse_rows(source_name(name), folder.read(name))
 }
 
@@ -101,8 +110,9 @@ pub fn scan(folder: io.Folder) -> Contents {
 
 // Returns whether the file was removed. This goes by what the file holds now, and not by the scan.
 fn remove_if_accounted(folder: io.Folder, name: Str, accounted: Accounted) -> Bool {
-  claim before io.Folder.remove(_, removed, _) {
-    last read_rows(_, checked) returned rows
+  claim before io.Folder.remove(within, removed, _) {
+    last read_rows(source, checked) returned rows
+      and source.name == within.name
       and checked == removed
       and every row in rows { accounted.rows.has(row) }
   }
@@ -119,6 +129,8 @@ fn remove_if_accounted(folder: io.Folder, name: Str, accounted: Accounted) -> Bo
 // Returns the file's new name. One that an earlier run set aside may still be waiting for its
 // month, and mustn't hold this one up.
 fn move_aside(folder: io.Folder, name: Str) -> Text {
+  claim never uses files except [io.Folder.rename_new]
+
   var set_aside = Text(name)
   if name.ends_with(set_aside_suffix) { return set_aside }
   loop {
@@ -132,6 +144,8 @@ fn move_aside(folder: io.Folder, name: Str) -> Text {
 }
 
 fn put_back(folder: io.Folder, set_aside: Str, name: Str) {
+  claim never uses files except [io.Folder.rename_new]
+
   if set_aside == name { return }
 
   // If a new delivery has taken the name, the next run finds this one where it is.

@@ -18,9 +18,10 @@ claim never uses files except [
   io.Folder.open_to_edit,
   io.Folder.open_or_create,
   io.Folder.lock,
-  io.Folder.rename_new,
   io.Folder.sync_all,
   archive.save,
+  inbox.move_aside,
+  inbox.put_back,
   inbox.remove_if_accounted,
 ]
 
