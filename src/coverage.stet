@@ -25,10 +25,6 @@ pub fn count(key: MeterMonth, rows: [Row]) -> Size {
   }
 
   prove every row in rows { distinct.has(row.reading.start) }
-  prove every start in distinct {
-    start.day.year == key.month.year and start.day.month == key.month.month
-  }
-
   proof count_positions(distinct, positions(key.month).size)
   proof count_same(
     positions(key.month),

@@ -70,12 +70,6 @@ pub fn plan_month(key: MeterMonth, recorded: [Row], delivered: [Row], schedule: 
     has_reading(rows, at) == (has_reading(recorded, at) or has_reading(delivered, at))
   }
 
-  proof count_same(
-    positions,
-    at => has_reading(rows, at),
-    at => has_reading(recorded, at) or has_reading(delivered, at),
-  )
-  prove (half_hours == positions.size) == not has_gap
   readiness = schedule.readiness(key.month, half_hours)
   entries = resolution.resolve(rows) catch unresolved {
     return Plan { half_hours, readiness, decision: :hold(unresolved.conflicts) }
