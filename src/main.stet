@@ -32,10 +32,13 @@ claim before plan.plan_month(key, _, delivered, _) {
   last inbox.scan returned contents and contents.rows.get(key) is some(rows) and rows == delivered
 }
 
-// A month is saved only as it was just planned, and under the meter and month it was planned for.
+// A month is saved only as it was just planned, from the rows that the archive had for it.
 claim before archive.save_and_reread(_, key, entries) {
-  last plan.plan_month(planned_key, _, _, _) returned planned
+  last archive.recorded_rows(_, recorded_key) returned recorded
+    and recorded_key == key
+    and last plan.plan_month(planned_key, earlier, _, _) returned planned
     and planned_key == key
+    and earlier == recorded
     and planned.decision is :close(closing)
     and closing == entries
 }

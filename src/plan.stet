@@ -64,6 +64,11 @@ pub fn plan_month(key: MeterMonth, recorded: [Row], delivered: [Row], schedule: 
     }
   }
 
+  // So what's proved of `resolve` holds for the month that's saved.
+  claim if result.decision is :close(entries) {
+    resolution.resolve(merged) returns resolved and resolved == entries
+  }
+
   rows = merge(recorded, delivered)
   half_hours = coverage.count(key, rows)
   prove every at in positions {
