@@ -13,14 +13,15 @@
 4. A monthly file's watt-hours are exactly those of the kept rows.
 5. The command never chooses between readings that conflict. Their month stays open.
 6. A month closes only when it's complete or past its waiting period, by the calendar in Japan.
-7. A preview changes nothing.
+7. A preview changes nothing, and names the monthly files and originals that `--apply` would write and remove.
+8. A month's files have only that meter's rows for that month.
 
 ## Other rules
 - A row is identified by its file's name, its line and its reading. The same file delivered again under the same name adds nothing to the ledger, and under another name its rows are repeats.
 - A delivery with any bad row, no rows or no final line ending is reported and left whole, and none of its rows count. It holds no month open, since a closed month absorbs it once it's mended.
 - A conflict with a month that has already closed leaves that month's files as they were, and its new deliveries in the inbox.
 - A month is left alone and reported if its monthly file has a reading that its ledger lacks, or if the ledger contradicts itself. A monthly file that's missing or behind is made again when the month next has a row in the inbox.
-- Only months that have a row in the inbox are looked at.
+- Only months that have a row in the inbox are looked at. A closed month is listed again while one of its originals stays, but a file that wouldn't change isn't rewritten.
 - Hidden files and folders, links and files that aren't `.csv` are ignored. The inbox's folders are never removed.
 - An original is renamed to `NAME.clearing` just before it's removed, with another `.clearing` for as long as that name is taken. One that a crash leaves so is still a delivery.
 - An original that has gained or changed rows during the run stays, and is reported. So does one that's open for writing, where the system can tell.

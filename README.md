@@ -51,19 +51,33 @@ Late rows and corrections are merged into a closed month on the next run. That n
 
 Rows that disagree at a half hour's highest revision hold that meter's month open. To settle it, deliver a higher revision, or take the wrong delivery out of the inbox.
 
+A preview can't foresee that the disk will refuse a step, as when it's full or a name is within a few bytes of its limit, or that an upload will still be open. `--apply` reports those, and leaves their originals.
+
 If a run is interrupted, run it again. It holds the inbox's rows in memory: on a test machine, 750,000 files (500 roofs for a month) took 400 MB, 6 seconds to preview and 100 seconds to apply.
 
 ## How sure it is
 
 **Proved:**
-- When a month closes, each of its recorded and delivered rows gets exactly one fate, and no row is invented.
-- No half hour is kept twice, and the kept row has its highest revision. A repeated row equals a kept reading, and a superseded row has a lower revision than the kept one.
-- The readings chosen for the monthly file add up to exactly the kept rows' watt-hours. Kept, repeated and superseded together add up to all the rows' watt-hours.
-- Given how many half hours have a reading, a month is planned to close exactly when it has no conflict, and is over and complete or past its waiting period. No other month is saved.
+- A month is planned from all the rows that were read for it from the inbox, and each of its rows is of its own meter, and starts in that month in Japan.
+- A month is saved only as it was planned, and under that meter and month. Each of its delivered rows, and each row that was just read from its ledger, gets exactly one fate in the new ledger, and no row is invented. A ledger that's there but can't be read is never taken for an empty one.
+- No half hour is kept twice, and the kept row has its highest revision. A repeated row equals a kept reading, and a superseded row has a lower revision than the kept one of the same meter and time.
+- The readings written to the monthly file are the kept ones, and add up to exactly the kept rows' watt-hours. Kept, repeated and superseded together add up to all the rows' watt-hours.
+- A month's count of half hours is the number that have a reading. It's complete exactly when it's over and every one of them has.
+- A month is planned to close exactly when it has no conflict, and is complete or past its waiting period. That goes by `--wait-days`, and by `--today` or else the clock's date in Japan. No other month is saved.
 - A preview writes and removes nothing.
 
 **Checked on every run,** with a proof that the check can't be skipped:
+- A month's rows aren't used if its monthly file has a reading that its ledger lacks.
+- Before a ledger is saved, its text is parsed and compared with the plan. Neither file is replaced until a draft of the new one has been read back.
 - Both files are read back and compared with the plan before their rows count as accounted for.
 - An original is read again before it's removed, and stays unless each of its rows was read back from a ledger in this run.
 
-**Only tested:** reading and writing CSV and times, finding deliveries and sorting their rows into months, counting a month's half hours, noticing a damaged archive, and the report. So are recovery from kills, power cuts and disk errors, runs at the same time, and deliveries that arrive during a run. Whole histories of deliveries and runs are compared with a simple model.
+The proofs start from the rows that the CSV reader returns, and from the instants that Stet's library reads in their times. They cover what one run reads and writes, and not what a crash or another program does to the files meanwhile. Nor do they say that a run gets its work done, since a disk may refuse any step.
+
+**Only tested:**
+- Reading CSV, writing times, finding the deliveries in the inbox, naming the archive's files, the order of their rows, and noticing a ledger whose fates were edited.
+- That a month which is planned to close does get saved, and its originals cleared.
+- The report, and that a preview says just what `--apply` then does.
+- Recovery from kills, power cuts and disk errors, runs at the same time, and deliveries that arrive during a run.
+
+Generated histories are compared with a simple model, down to each line of the report and each byte of the archive. They have previews, complete months, bad deliveries, files that were taken out or left by a crash, and three waiting periods. Each `--apply` in them follows a preview. It has to remove exactly the originals that the preview named, and change no other files but the named monthly ones and their ledgers.
