@@ -27,6 +27,14 @@ claim never uses files except [
 
 claim never uses archive.save except [archive.save_and_reread]
 
+// A roof may put a new file at a delivery's name at any moment, so no such name is ever unlinked.
+// On some disks, such as NFS, `rename_new` makes a link and then unlinks the old name.
+claim before io.Folder.rename_new(_, from, _, _, _) { from.ends_with(".clearing") }
+
+claim before io.Folder.remove(_, name, _) {
+  name.ends_with(".clearing") or name.ends_with(".draft")
+}
+
 // A month is planned from all that the inbox has for it, so no conflict is overlooked.
 claim before plan.plan_month(key, _, delivered, _) {
   last inbox.scan returned contents and contents.rows.get(key) is some(rows) and rows == delivered
