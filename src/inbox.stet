@@ -127,20 +127,23 @@ fn remove_if_accounted(folder: io.Folder, name: Str, accounted: Accounted) -> Bo
 }
 
 // Returns the file's new name. One that an earlier run set aside may still be waiting for its
-// month, and mustn't hold this one up.
+// month, and mustn't hold this one up. Only the run that has the inbox's lock makes such names, so
+// one that's free stays free.
 fn move_aside(folder: io.Folder, name: Str) -> Text {
-  claim never uses files except [io.Folder.rename_new]
-
-  var set_aside = Text(name)
-  if name.ends_with(set_aside_suffix) { return set_aside }
-  loop {
-    set_aside.add(set_aside_suffix)
-    folder.rename_new(name, set_aside, durable: false) catch io.Error { reason: :exists, .. } {
-      continue
-    }
-
-    return set_aside
+  claim before io.Folder.rename(within, _, to, _, into) {
+    last io.Folder.exists(source, checked) returned false
+      and source.name == within.name
+      and checked == to
+      and into is none
   }
+
+  claim never uses files except [files.read, io.Folder.rename]
+
+  if name.ends_with(set_aside_suffix) { return name }
+  var set_aside = name + set_aside_suffix
+  while folder.exists(set_aside) { set_aside.add(set_aside_suffix) }
+  folder.rename(name, set_aside, durable: false)
+  set_aside
 }
 
 fn put_back(folder: io.Folder, set_aside: Str, name: Str) {
