@@ -203,6 +203,17 @@ test "one that has to stay set aside doesn't keep a newer one of its name" with 
   })
 }
 
+test "a preview foresees that an original's name is too long to set aside" with scenarios {
+  (size, is_cleared) = each((246, true), (247, false), (255, false))
+  with_tool(() => {
+    name = "{"n".repeat(size - 4)}.csv"
+    deliver(name, ["a,2026-11-01T12:00:00+09:00,1,10"])
+    expect preview_and_apply(compact).exit_code == if is_cleared { 0 } else { 1 }
+    expect names_in("in").is_empty() == is_cleared
+    expect read_file("out/2026-11/a.csv") == "{header}a,2026-11-01T12:00:00+09:00,1,10\n"
+  })
+}
+
 // November is closed, so the ledger has the only copy of a row when the next run replaces it.
 fn close_november_and_deliver_more() {
   deliver("early.csv", ["a,2026-11-01T12:00:00+09:00,1,7"])
