@@ -3,7 +3,7 @@ import io
 import server/scenarios { CommandResult, main_host, read_file, run_command, write_file }
 import ./helpers { header, names_in, preview_and_apply }
 import ./main
-import ./model { Day, Few, Model, Reading, Roof, Value, Wait }
+import ./model { Day, File, Model, Reading, Roof, Value, Wait }
 
 // Each follows a good row, which then mustn't count.
 table Flaw   | ending: Str {
@@ -13,11 +13,11 @@ table Flaw   | ending: Str {
 }
 
 type Step =
-  | deliver(file: Few, Value)
-  | deliver_two(file: Few, Value, Value)
-  | deliver_bad(file: Few, Value, Flaw)
-  | take_out(file: Few)
-  | set_aside(file: Few)  // as a run that's killed may leave it
+  | deliver(file: File, Value)
+  | deliver_two(file: File, Value, Value)
+  | deliver_bad(file: File, Value, Flaw)
+  | take_out(file: File)
+  | set_aside(file: File)  // as a run that's killed may leave it
   | preview(Day, Wait)
   | apply(Day, Wait)
 
@@ -32,15 +32,14 @@ fn expect_same_files(model: Model) {
   for name, text in archive { expect read_file("out/{name}") == text }
 }
 
-fn deliver(edit model: Model, file: Few, values: [Value]) {
-  model.deliver("{file}.csv", :good(values.map(value => value.reading())))
-  write_file("in/{file}.csv", header + values.map(value => row_text(value)).join(""))
+fn deliver(edit model: Model, file: File, values: [Value]) {
+  model.deliver(file.path(), :good(values.map(value => value.reading())))
+  write_file("in/{file.path()}", header + values.map(value => row_text(value)).join(""))
 }
 
 fn set_aside(edit model: Model, name: Str) {
   if not model.has(name) { return }
-  var new_name = Text(name)
-  while model.has(new_name) { new_name.add(".clearing") }
+  new_name = model.set_aside_name(name) else return
   model.rename(name, new_name)
   main_host().run_function(() => io.rename("in/{name}", "in/{new_name}"))
 }
@@ -49,9 +48,12 @@ fn command(day: Day, wait: Wait) -> Text { "in out --today {day.date}{wait.optio
 
 fn expect_same_preview(result: CommandResult, model: Model, day: Day, wait: Wait) {
   expect result.stdout.lines().map(line => Text(line)) == model.preview(day, wait)
-  expect result.exit_code == model.exit_code()
+  expect result.exit_code == model.exit_code(day, wait)
   expect result.stderr.lines().map(line => Text(line.cut_text(": line ").0))
     == model.bad_names().map(name => "meter-compact: in/{name}")
+      + model.stuck_names(day, wait).map(name => {
+        "meter-compact: in/{name} can't be removed: its name is too long to add .clearing to"
+      })
 }
 
 fn take_step(edit model: Model, step: Step) {
@@ -59,14 +61,14 @@ fn take_step(edit model: Model, step: Step) {
     :deliver(file, value) => deliver(edit model, file, [value])
     :deliver_two(file, first, second) => deliver(edit model, file, [first, second])
     :deliver_bad(file, value, flaw) => {
-      model.deliver("{file}.csv", :bad)
-      write_file("in/{file}.csv", "{header}{row_text(value)}{flaw.ending}")
+      model.deliver(file.path(), :bad)
+      write_file("in/{file.path()}", "{header}{row_text(value)}{flaw.ending}")
     }
     :take_out(file) => {
-      model.take_out("{file}.csv")
-      main_host().run_function(() => io.remove("in/{file}.csv"))
+      model.take_out(file.path())
+      main_host().run_function(() => io.remove("in/{file.path()}"))
     }
-    :set_aside(file) => set_aside(edit model, "{file}.csv")
+    :set_aside(file) => set_aside(edit model, file.path())
     :preview(day, wait) => {
       expect_same_preview(run_command(command(day, wait)), model, day, wait)
       expect_same_files(model)
@@ -98,6 +100,14 @@ test "any history of deliveries and runs matches a simple model" (steps: List<St
   check_history([], steps + [:apply(:january_8, :usual)])
 }
 
+test "so does a history in which leftovers take all the room in a name" with scenarios {
+  value = Value { roof: :east, start: :noon, revision: 1, wh: 1 }
+  (file, times) = each((File.a, 28), (File.long, 2))
+  var steps = List<Step>()
+  for _ in 0..times { steps.extend([:deliver(file, value), :set_aside(file)]) }
+  check_history([], steps + [:apply(:january_8, :usual), :apply(:january_8, :usual)])
+}
+
 // The east roof's November, apart from its last half hour.
 fn nearly_a_month() -> List<Reading> {
   List.filled_by(1439, at => {
@@ -119,7 +129,7 @@ test "so does a history in which a month becomes complete" (
   later: FewSteps,
 ) with scenarios {
   set_time_limit(120s)
-  completion: List<Step> = [:deliver(0, last_half_hour), :apply(day, wait)]
+  completion: List<Step> = [:deliver(:a, last_half_hour), :apply(day, wait)]
   check_history(nearly_a_month(), earlier + completion + later)
 }
 
@@ -127,21 +137,21 @@ test "only its own last half hour completes a month, and a conflict still holds 
   set_time_limit(120s)
   check_history(nearly_a_month(), [
     :deliver_two(
-      0,
+      :a,
       Value { ..last_half_hour, roof: :west },
       Value { ..last_half_hour, start: :midnight },
     ),
-    :deliver_bad(1, last_half_hour, :cut_off),
+    :deliver_bad(:b, last_half_hour, :cut_off),
     :apply(:december_1, :usual),
-    :deliver(1, last_half_hour),
+    :deliver(:b, last_half_hour),
     :apply(:november_30, :zero),
-    :deliver(2, Value { ..last_half_hour, wh: 2 }),
+    :deliver(:c, Value { ..last_half_hour, wh: 2 }),
     :apply(:december_1, :usual),
-    :take_out(2),
+    :take_out(:c),
     :apply(:december_1, :long),
 
     // Now it's the ledger that makes the month complete.
-    :deliver(2, Value { ..last_half_hour, revision: 2 }),
+    :deliver(:c, Value { ..last_half_hour, revision: 2 }),
     :apply(:december_1, :long),
   ])
 }

@@ -37,6 +37,18 @@ pub table Wait | option: Str       | days: Int {
   long         | " --wait-days 31" | 31
 }
 
+const max_name_bytes = 255
+
+// The long name has room for one `.clearing`, and no more.
+pub table File | stem: Str | copies: Size {
+  a            | "a"       | 1
+  b            | "b"       | 1
+  c            | "c"       | 1
+  long         | "n"       | 242
+}
+
+pub fn File.path(self) -> Text { "{@stem.repeat(@copies)}.csv" }
+
 pub type Few = Int where 0 <= it <= 2
 pub data Value { roof: Roof, start: Start, revision: Few, wh: Few }
 pub data Reading { roof: Roof, start: Text, revision: Int, wh: Int }
@@ -67,6 +79,14 @@ pub fn Model.deliver(edit self, name: Str, take delivery: Delivery) { @inbox[nam
 pub fn Model.take_out(edit self, name: Str) { _ = @inbox.swap_remove(name) }
 
 pub fn Model.has(self, name: Str) -> Bool { @inbox.has(name) }
+
+// Returns none if the disk has no room in the name for that.
+pub fn Model.set_aside_name(self, name: Str) -> Text? {
+  if name.ends_with(".clearing") { return name }
+  var new_name = Text(name)
+  while @has(new_name) { new_name.add(".clearing") }
+  if new_name.size <= max_name_bytes { new_name } else { none }
+}
 
 pub fn Model.rename(edit self, name: Str, new_name: Str) {
   @inbox[new_name] = @inbox.swap_remove(name) else panic("the file is in the inbox")
@@ -140,12 +160,22 @@ fn Review.closes(self, day: Day, wait: Wait) -> Bool {
   not @is_held() and day.number > @month.last_day + days_to_wait
 }
 
-pub fn Model.exit_code(self) -> Int {
-  if @reviews().any(review => review.is_held()) or not @bad_names().is_empty() { 1 } else { 0 }
+// Returns the originals whose months all close, but whose names are too long to set aside.
+pub fn Model.stuck_names(self, day: Day, wait: Wait) -> List<Text> {
+  @inbox_names().filter(name => {
+    @set_aside_name(name) is none
+      and @inbox[name] is :good(_)
+      and @reviews().all(review => review.closes(day, wait) or not review.originals.has(name))
+  })
+}
+
+pub fn Model.exit_code(self, day: Day, wait: Wait) -> Int {
+  reported = @bad_names() + @stuck_names(day, wait)
+  if @reviews().any(review => review.is_held()) or not reported.is_empty() { 1 } else { 0 }
 }
 
 pub fn Model.apply(edit self, day: Day, wait: Wait) {
-  var staying = @bad_names()
+  var staying = @bad_names() + @stuck_names(day, wait)
   for review in @reviews() {
     if review.closes(day, wait) {
       @recorded[(review.month, review.roof)] = review.lines
@@ -224,6 +254,8 @@ pub fn Model.preview(self, day: Day, wait: Wait) -> List<Text> {
     for name in review.originals {
       if open.first_where(other => other.originals.has(name)) is some(other) {
         lines.push("  leaves        {name}, until {other.roof.id} {other.month.text} closes")
+      } else if @set_aside_name(name) is none {
+        lines.push("  leaves        {name}, which couldn't be removed")
       } else {
         lines.push("  replaces      {name}")
         replaced.add(name)
