@@ -64,39 +64,48 @@ fn settle_months(
   outcome
 }
 
+// Calls `clear` for each original whose months have all closed. It returns false for one that has
+// changed. One that has to stay doesn't stop the others.
+fn Outcome.clear_originals(
+  edit self,
+  deliveries: io.Folder,
+  clear: fn(Str) -> Bool fails io.Error | inbox.NameTooLong,
+) {
+  for original in @originals {
+    if @open_month_of(original) is not none { continue }
+    reason = {
+      if clear(original.name) { continue }
+      Text("it has changed since it was read, or is still being written")
+    } catch failure {
+      match failure {
+        inbox.NameTooLong(e) => e.text()
+        io.Error(e) => e.unquoted()
+      }
+    }
+
+    @uncleared.add(original.name)
+    @problems.push("{deliveries.name_of(original.name)} can't be removed: {reason}")
+  }
+}
+
 // `monthly_files` is none if there's no archive yet.
 pub fn preview(
   deliveries: io.Folder,
   monthly_files: read io.Folder?,
   schedule: Schedule,
 ) -> Outcome {
-  settle_months(deliveries, (key, delivered) => {
+  var outcome = settle_months(deliveries, (key, delivered) => {
     recorded = if monthly_files is some(folder) { archive.recorded_rows(folder, key) } else { [] }
     summarize(plan_month(key, recorded, delivered, schedule))
   })
-}
 
-// Returns the reason if the original has to stay.
-fn clear_original(deliveries: io.Folder, name: Str, accounted: archive.Accounted) -> Text? {
-  was_removed = inbox.clear(deliveries, name, accounted) catch e { return e.unquoted() }
-  if was_removed {
-    none
-  } else {
-    "it has changed since it was read, or is still being written"
-  }
-}
+  // An upload that's open now may be closed by the time of --apply, so it's still listed to go.
+  outcome.clear_originals(deliveries, name => {
+    _ = inbox.set_aside_name(deliveries, name)
+    true
+  })
 
-fn Outcome.clear_originals(edit self, deliveries: io.Folder, accounted: archive.Accounted) {
-  for original in @originals {
-    if @open_month_of(original) is not none { continue }
-    reason = clear_original(deliveries, original.name, accounted) else continue
-    @uncleared.add(original.name)
-    @problems.push("{deliveries.name_of(original.name)} wasn't removed: {reason}")
-  }
-
-  inbox.sync_folders_of(deliveries, @originals) catch e {
-    @problems.push("removed originals may come back after a power cut: {e.unquoted()}")
-  }
+  outcome
 }
 
 pub fn apply(deliveries: io.Folder, monthly_files: io.Folder, schedule: Schedule) -> Outcome {
@@ -107,6 +116,10 @@ pub fn apply(deliveries: io.Folder, monthly_files: io.Folder, schedule: Schedule
     summarize(plan)
   })
 
-  outcome.clear_originals(deliveries, accounted)
+  outcome.clear_originals(deliveries, name => inbox.clear(deliveries, name, accounted))
+  inbox.sync_folders_of(deliveries, outcome.originals) catch e {
+    outcome.problems.push("removed originals may come back after a power cut: {e.unquoted()}")
+  }
+
   outcome
 }

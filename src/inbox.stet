@@ -126,9 +126,30 @@ fn remove_if_accounted(folder: io.Folder, name: Str, accounted: Accounted) -> Bo
   true
 }
 
-// Returns the file's new name. One that an earlier run set aside may still be waiting for its
-// month, and mustn't hold this one up. Only the run that has the inbox's lock makes such names, so
-// one that's free stays free.
+// A name that's too near the disk's limit for its file to be set aside.
+pub data NameTooLong {}
+
+pub NameTooLong is Shown {
+  fn text(self) -> Text { "its name is too long to add {set_aside_suffix} to" }
+}
+
+// Returns the name that an original has while it's being cleared. One that an earlier run set aside
+// may still be waiting for its month, and mustn't hold this one up.
+pub fn set_aside_name(folder: io.Folder, name: Str) -> Text {
+  if name.ends_with(set_aside_suffix) { return name }
+  var set_aside = Text(name)
+  loop {
+    set_aside.add(set_aside_suffix)
+    is_taken = folder.exists(set_aside) catch io.Error { reason: :invalid, .. } {
+      fail NameTooLong {}
+    }
+
+    if not is_taken { return set_aside }
+  }
+}
+
+// Returns the file's new name. Only the run that has the inbox's lock makes such names, so one
+// that's free stays free.
 fn move_aside(folder: io.Folder, name: Str) -> Text {
   claim before io.Folder.rename(within, _, to, _, into) {
     last io.Folder.exists(source, checked) returned false
@@ -139,10 +160,8 @@ fn move_aside(folder: io.Folder, name: Str) -> Text {
 
   claim never uses files except [files.read, io.Folder.rename]
 
-  if name.ends_with(set_aside_suffix) { return name }
-  var set_aside = name + set_aside_suffix
-  while folder.exists(set_aside) { set_aside.add(set_aside_suffix) }
-  folder.rename(name, set_aside, durable: false)
+  set_aside = set_aside_name(folder, name)
+  if set_aside != name { folder.rename(name, set_aside, durable: false) }
   set_aside
 }
 
