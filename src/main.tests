@@ -214,6 +214,15 @@ test "a preview foresees that an original's name is too long to set aside" with 
   })
 }
 
+test "a preview foresees that a meter's id is too long to name its files" with scenarios {
+  (size, fits) = each((244, true), (245, false), (252, false))
+  with_tool(() => {
+    deliver("1.csv", ["{"m".repeat(size)},2026-11-01T12:00:00+09:00,1,10"])
+    expect preview_and_apply(compact).exit_code == if fits { 0 } else { 1 }
+    expect names_in("in").is_empty() == fits
+  })
+}
+
 // November is closed, so the ledger has the only copy of a row when the next run replaces it.
 fn close_november_and_deliver_more() {
   deliver("early.csv", ["a,2026-11-01T12:00:00+09:00,1,7"])
