@@ -79,6 +79,15 @@ test "only rows that were read back are accounted for" {
   expect io.read_text(ledger_path) == ledger_text and io.read_text(monthly_path) == monthly_text
 }
 
+test "any meter that a delivery may name can have its month saved" {
+  meter = each("a", "Z", "0", "-", "_").repeat(each(1..=300))
+  rows = readings.parse_rows("1.csv", monthly_text.replace("\na,", "\n{meter},")) catch _ { return }
+  month = rows[0].reading.meter_month()
+  var accounted = Accounted.new()
+  accounted.store(archive_with(none, none), month, resolution.resolve(rows), rows)
+  expect accounted.rows.keys() == rows
+}
+
 test "a full disk leaves the old ledger, and accounts for nothing" {
   entries = ledger.parse(ledger_text)
   old_ledger = ledger.encode(resolution.resolve([entries[0].row]))
