@@ -40,7 +40,7 @@ It exits with 0 if all is well, even if months are still waiting. 1 means that s
 
 ## The files
 
-A **delivery** is any `.csv` file in the inbox or below it, in UTF-8, with the header `meter,start,revision,wh` and a line ending after every row. `meter` is made of ASCII letters, digits, `-` and `_`. `start` is an RFC 3339 time on the half hour, with any offset. `revision` and `wh` are whole numbers from 0 up.
+A **delivery** is any `.csv` file in the inbox or below it, in UTF-8, with the header `meter,start,revision,wh` and a line ending after every row. `meter` is made of up to 244 ASCII letters, digits, `-` and `_`. `start` is an RFC 3339 time on the half hour, with any offset. `revision` and `wh` are whole numbers from 0 up.
 
 A meter's month, in Japan's time, closes once it's over and has every half hour, or once its waiting period has passed. It then has two files in the archive:
 

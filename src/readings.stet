@@ -5,6 +5,9 @@ import ./calendar { HalfHour }
 
 const meter_characters = ascii_set_where(c => c is 'a'..='z' | 'A'..='Z' | '0'..='9' | '-' | '_')
 
+// A file's name can have 255 bytes, and the longest that's made from an id is .ID.csv.draft.
+const max_meter_size = 244
+
 // A meter's id becomes a file's name, so it has only characters that are safe there.
 pub type Meter = Text where is_meter_id(it)
 pub type Count = Int where it >= 0
@@ -27,7 +30,7 @@ pub Malformed is Shown {
 pub const columns: List<Text> = ["meter", "start", "revision", "wh"]
 
 fn is_meter_id(text: Str) -> Bool {
-  not text.is_empty() and text.bytes.all(byte => meter_characters.has(byte))
+  1 <= text.size <= max_meter_size and text.bytes.all(byte => meter_characters.has(byte))
 }
 
 // Claims say which month a reading belongs to by this, and not by the code that sorts the rows.
@@ -57,8 +60,11 @@ pub fn parse_count(cell: Str, column: Str, line: Size) -> Count {
 pub fn Reading.parse(cells: [Text], line: Size) -> Reading {
   require cells.size >= 4
 
-  meter = Meter.of(cells[0])
-    else fail Malformed { line, problem: "meter has to be made of A-Z, a-z, 0-9, - and _" }
+  meter = Meter.of(cells[0]) else fail Malformed {
+    line,
+    problem: "meter has to be 1 to {max_meter_size} of A-Z, a-z, 0-9, - and _",
+  }
+
   start = HalfHour.parse(cells[1]) else fail Malformed {
     line,
     problem: "start has to be a time on the half hour, such as 2026-11-30T23:30:00+09:00",
