@@ -72,14 +72,16 @@ fn details(key: MeterMonth, month: Month) -> List<Text> {
   }
 }
 
-// Returns the positions of the originals that have rows in each month.
-fn originals_by_month(originals: [Original]) -> Map<MeterMonth, List<Size>> {
-  var positions = Map<MeterMonth, List<Size>>()
-  for at, original in originals {
-    for key in original.months { positions.get_or_insert(key, []).push(at) }
+// Returns each month's lines about its originals. Making one may look at all of its original's
+// months, so that's done only once.
+fn original_texts(outcome: Outcome) -> Map<MeterMonth, List<Text>> {
+  var texts = Map<MeterMonth, List<Text>>()
+  for original in outcome.originals {
+    text = original_text(outcome, original)
+    for key in original.months { texts.get_or_insert(key, []).push(text) }
   }
 
-  positions
+  texts
 }
 
 fn summary(outcome: Outcome, style: Style) -> List<Text> {
@@ -103,14 +105,12 @@ fn summary(outcome: Outcome, style: Style) -> List<Text> {
 }
 
 pub fn write(outcome: Outcome, style: Style, add: fn([u8]) fails io.Error) {
-  positions = originals_by_month(outcome.originals)
+  originals = original_texts(outcome)
   for key, month in outcome.months {
     add(line(heading(key, month, style)))
     for text in details(key, month) { add(line("  {text}")) }
     if style.is_brief or month.state is not :closed(_) { continue }
-    for at in positions[key] {
-      add(line("  {original_text(outcome, outcome.originals[at])}"))
-    }
+    for text in originals[key] { add(line("  {text}")) }
   }
 
   for text in summary(outcome, style) { add(line(text)) }
