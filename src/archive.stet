@@ -202,6 +202,11 @@ fn save_and_reread(folder: io.Folder, key: MeterMonth, entries: [Entry]) -> Set<
 
 // The inbox's rows that this run has read back from the archive. Only `store` can add one.
 pub type Accounted { pub readonly rows: Set<Row> }
+  claim every method {
+    every row in @rows {
+      (old @rows).has(row) or any save_and_reread(_, _, _) returned reread { reread.has(row) }
+    }
+  }
 
 pub fn Accounted.new() -> Accounted {
   claim result.rows.is_empty()
@@ -218,9 +223,6 @@ pub fn Accounted.store(
   delivered: [Row],
 ) {
   proved require every entry in entries { belongs_to(entry.row.reading, key) }
-  claim every row in @rows {
-    (old @rows).has(row) or any save_and_reread(_, _, _) returned reread { reread.has(row) }
-  }
 
   reread = save_and_reread(folder, key, entries)
   @rows.extend(delivered.filter(row => reread.has(row)))
