@@ -60,6 +60,14 @@ pub fn parse_count(cell: Str, column: Str, line: Size) -> Count {
 pub fn Reading.parse(cells: [Text], line: Size) -> Reading {
   require cells.size >= 4
 
+  // A file is reread by this too, so nothing later would notice a number that was misread.
+  claim if succeeds {
+    result.meter == cells[0]
+      and HalfHour.parse(cells[1]) == result.start
+      and cells[2].parse_digits(10) == result.revision
+      and cells[3].parse_digits(10) == result.wh
+  }
+
   meter = Meter.of(cells[0]) else fail Malformed {
     line,
     problem: "meter has to be 1 to {max_meter_size} of A-Z, a-z, 0-9, - and _",

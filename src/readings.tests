@@ -13,6 +13,15 @@ test "a delivery's rows know their lines and their months" {
   expect rows.map(row => "{row.reading.meter_month().month}") == ["2026-11", "2026-12"]
 }
 
+test "every row is read and written with its own numbers" (numbers: List<(Count, Count)>) {
+  written = numbers + [(0, Int.max_value()), (Int.max_value(), 0)]
+  lines = written.map(((revision, wh)) => "Roof_1,2026-11-30T23:30:00+09:00,{revision},{wh}\n")
+  text = header + lines.join("")
+  parsed = parse_rows("a.csv", text).map(row => row.reading)
+  expect parsed.map(reading => (reading.revision, reading.wh)) == written
+  expect encode(parsed) == text
+}
+
 test "readings are written in Japan's time" {
   expect encode(parse_rows("a.csv", delivery).map(row => row.reading))
     == "{header}roof-1,2026-11-30T23:30:00+09:00,1,120\nroof-1,2026-12-01T00:00:00+09:00,2,0\n"
