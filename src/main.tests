@@ -255,6 +255,33 @@ test "after a kill, a power cut or a disk failure, the next run finishes the wor
   })
 }
 
+test "so it does if the interrupted run was making the archive" with scenarios {
+  with_tool(() => {
+    row = "a,2026-11-01T12:00:00+09:00,1,7"
+    deliver("1.csv", [row])
+    command = "in new/out --today 2027-01-07 --apply"
+    simulate(() => { _ = run_command(command) })
+    expect run_command(command).exit_code == 0
+    scenarios.power_loss()
+    expect names_in("new/out") == ["2026-11/a.csv", "ledgers/2026-11/a.csv"]
+    expect read_file("new/out/2026-11/a.csv") == "{header}{row}\n"
+
+    // The power cut may undo a removal that the first run didn't get to sync.
+    expect run_command(command).exit_code == 0 and names_in("in").is_empty()
+    expect read_file("new/out/ledgers/2026-11/a.csv")
+      == "meter,start,revision,wh,fate,source,line\n{row},kept,1.csv,2\n"
+  })
+}
+
+test "a power cut after a run brings back no original in a subfolder" with scenarios {
+  with_tool(() => {
+    deliver_sample()
+    expect run_command("{compact} --apply").exit_code == 0
+    scenarios.power_loss()
+    expect names_in("in") == ["a/4.csv"]
+  })
+}
+
 table Command | arguments: Str {
   preview     | "in out --today 2027-01-07"
   apply       | "in out --today 2027-01-07 --apply"
