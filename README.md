@@ -47,37 +47,42 @@ A meter's month, in Japan's time, closes once it's over and has every half hour,
 - `2026-11/roof-17.csv`, the **monthly file**, has the kept readings in order of time, in the same format as a delivery.
 - `ledgers/2026-11/roof-17.csv`, the **ledger**, has every input row, the file and line that it came from, and its fate. The first row with a half hour's highest revision is `kept`, its copies are `repeated`, and lower revisions are `superseded`.
 
-Late rows and corrections are merged into a closed month on the next run. That needs its ledger, so leave the archive where it is.
+Late rows and corrections are merged into a closed month by the next run that finds it complete or past its waiting period. That needs its ledger, so leave the archive where it is.
 
-Rows that disagree at a half hour's highest revision hold that meter's month open. To settle it, deliver a higher revision, or take the wrong delivery out of the inbox.
+Rows that disagree at a half hour's highest revision hold that meter's month open. To settle it, deliver a higher revision, or take the wrong delivery out of the inbox. If the wrong row is already in a ledger, only a higher revision will do.
 
-A preview can't foresee that the disk will refuse a step, as when it's full or a name is within a few bytes of its limit, or that an upload will still be open. `--apply` reports those, and leaves their originals.
+**Upload under a hidden name, and rename the file when it's whole.** `--apply` leaves a file that's still open for writing, but the system can only tell it so on a local disk, and for the user's own files unless that's root. Otherwise an unfinished upload can be removed, and its later rows lost. If the folders are on a network disk, run the command from one machine only, since its locks may not reach the others.
 
-If a run is interrupted, run it again. It holds the inbox's rows in memory: on a test machine, 750,000 files (500 roofs for a month) took 400 MB, 6 seconds to preview and 100 seconds to apply.
+A preview can't foresee that the disk will refuse a step, as when it's full, that an upload will still be open, or that a disk which ignores case will give the meters `A1` and `a1` one file. `--apply` reports those, and leaves their originals.
+
+If a run is interrupted, run it again. It holds the inbox's rows in memory: on a test machine, 750,000 files (500 roofs for a month) took 400 MB, 10 seconds to preview and 100 seconds to apply.
 
 ## How sure it is
 
 **Proved:**
+- A reading has the meter, time, revision and watt-hours of its row's cells.
 - A month is planned from all the rows that were read for it from the inbox, and each of its rows is of its own meter, and starts in that month in Japan.
 - A month is saved only as it was planned, and under that meter and month. Each of its delivered rows, and each row that was just read from its ledger, gets exactly one fate in the new ledger, and no row is invented. A ledger that's there but can't be read is never taken for an empty one.
 - No half hour is kept twice, and the kept row has its highest revision. A repeated row equals a kept reading, and a superseded row has a lower revision than the kept one of the same meter and time.
 - The readings written to the monthly file are the kept ones, and add up to exactly the kept rows' watt-hours. Kept, repeated and superseded together add up to all the rows' watt-hours.
 - A month's count of half hours is the number that have a reading. It's complete exactly when it's over and every one of them has.
-- A month is planned to close exactly when it has no conflict, and is complete or past its waiting period. That goes by `--wait-days`, and by `--today` or else the clock's date in Japan. No other month is saved.
+- A month is planned to close exactly when no rows disagree at a half hour's highest revision, and it's complete or past its waiting period. That goes by `--wait-days`, and by `--today` or else the clock's date in Japan. No other month is saved.
+- An original is only ever deleted under a name that ends in `.clearing`, and is given such a name only if it was just seen to be free.
 - A preview writes and removes nothing.
 
 **Checked on every run,** with a proof that the check can't be skipped:
 - A month's rows aren't used if its monthly file has a reading that its ledger lacks.
 - Before a ledger is saved, its text is parsed and compared with the plan. Neither file is replaced until a draft of the new one has been read back.
 - Both files are read back and compared with the plan before their rows count as accounted for.
-- An original is read again before it's removed, and stays unless each of its rows was read back from a ledger in this run.
+- An original is read again before it's removed, and stays unless each of its rows was read back from a ledger in this run. The proof covers each method that changes the set of such rows, `Accounted`, but not a new function in archive.stet that built one.
 
-The proofs start from the rows that the CSV reader returns, and from the instants that Stet's library reads in their times. They cover what one run reads and writes, and not what a crash or another program does to the files meanwhile. Nor do they say that a run gets its work done, since a disk may refuse any step.
+The proofs start from the cells that the CSV reader returns, and from the instants that Stet's library reads in their times. They cover what one run reads and writes, and not what a crash or another program does to the files meanwhile. Nor do they say that a run gets its work done, since a disk may refuse any step.
 
 **Only tested:**
-- Reading CSV, writing times, finding the deliveries in the inbox, naming the archive's files, the order of their rows, and noticing a ledger whose fates were edited.
+- Splitting a CSV file into rows and cells, writing a reading's cells, finding the deliveries in the inbox, naming the archive's files, the order of their rows, and noticing a ledger whose fates were edited.
 - That a month which is planned to close does get saved, and its originals cleared.
 - The report, and that a preview says just what `--apply` then does.
-- Recovery from kills, power cuts and disk errors, runs at the same time, and deliveries that arrive during a run.
+- Recovery from kills, power cuts and disk errors, runs at the same time, and deliveries that arrive during a run. The test of such a delivery on a disk like NFS needs `strace`, and is skipped without it.
+- That a preview's time doesn't grow with the square of its input.
 
-Generated histories are compared with a simple model, down to each line of the report and each byte of the archive. They have previews, complete months, bad deliveries, files that were taken out or left by a crash, and three waiting periods. Each `--apply` in them follows a preview. It has to remove exactly the originals that the preview named, and change no other files but the named monthly ones and their ledgers.
+Generated histories are compared with a simple model, down to each line of the report and each byte of the archive. They have previews, complete months, bad deliveries, files that were taken out or left by a crash, a name that's near the disk's limit, and three waiting periods. Each `--apply` in them follows a preview. It has to remove exactly the originals that the preview named, and change no other files but the named monthly ones and their ledgers.
