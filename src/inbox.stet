@@ -117,6 +117,7 @@ fn remove_if_accounted(folder: io.Folder, name: Str, accounted: Accounted) -> Bo
       and every row in rows { accounted.rows.has(row) }
   }
 
+  claim before io.Folder.remove(_, removed, _) { removed == name }
   claim never uses files except [files.read, io.Folder.remove]
 
   if folder.is_open_for_writing(name) == true { return false }
