@@ -16,6 +16,14 @@ pub fn deliver_sample() {
   deliver("a/4.csv", ["a,2026-11-30T23:30:00+09:00,1,3", "a,2026-12-01T00:00:00+09:00,1,4"])
 }
 
+// The deliveries are root's, so the system can't tell any other user whether they're open.
+pub fn as_another_user<T: Owned>(f: fn() -> T) -> T {
+  main_host().edit_disk(disk => { disk.user = 1000 })
+  result = f()
+  main_host().edit_disk(disk => { disk.user = 0 })
+  result
+}
+
 pub fn all_files() -> Map<Text, List<u8>> { main_host().edit_disk(disk => copy disk.files) }
 
 pub fn names_in(folder: Str) -> List<Text> {

@@ -2,7 +2,7 @@
 import sim
 import server/scenarios { CommandResult, check_concurrent, read_file, run_command, write_file }
 import ./helpers {
-  all_files, compact, deliver, deliver_sample, header, names_in, preview_and_apply,
+  all_files, as_another_user, compact, deliver, deliver_sample, header, names_in, preview_and_apply,
 }
 
 fn with_tool(scene: fn()) { scenarios.run(main, autostart: false, scene) }
@@ -220,6 +220,36 @@ test "a preview foresees that a meter's id is too long to name its files" with s
     deliver("1.csv", ["{"m".repeat(size)},2026-11-01T12:00:00+09:00,1,10"])
     expect preview_and_apply(compact).exit_code == if fits { 0 } else { 1 }
     expect names_in("in").is_empty() == fits
+  })
+}
+
+test "where the system can't say whether an upload is open, it stays for a while" with scenarios {
+  with_tool(() => {
+    (first, second) = ("a,2026-11-30T12:00:00+09:00,1,900", "a,2026-11-30T12:30:00+09:00,1,800")
+    command = "in out --today 2026-12-10"
+    deliver("late.csv", [first])
+    stdout = """
+      a 2026-11: would close, past its waiting period (1 of 1,440 half hours)
+        monthly file  2026-11/a.csv
+        kept          1 row, 900 Wh
+        repeated      0 rows, 0 Wh
+        superseded    0 rows, 0 Wh
+        leaves        late.csv, which may still be uploading
+      Would close 1 month, remove 0 originals and leave 1.
+      Nothing was changed. To go ahead, add --apply.
+
+      """
+
+    expect as_another_user(() => preview_and_apply(command)) == CommandResult { stdout }
+    expect read_file("out/2026-11/a.csv") == "{header}{first}\n"
+
+    deliver("late.csv", [first, second])
+    scenarios.wait(30m)
+    expect as_another_user(() => preview_and_apply(command)).exit_code == 0
+    expect names_in("in").is_empty()
+    expect read_file("out/ledgers/2026-11/a.csv")
+      == "meter,start,revision,wh,fate,source,line\n"
+        + "{first},kept,late.csv,2\n{second},kept,late.csv,3\n"
   })
 }
 
