@@ -1,9 +1,11 @@
 // Runs the real main through generated histories, and compares each step with the model.
+import file_details
 import io
+import system { FileTime }
 import server/scenarios { CommandResult, main_host, read_file, run_command, write_file }
-import ./helpers { header, names_in, preview_and_apply }
+import ./helpers { as_another_user, header, names_in, preview_and_apply }
 import ./main
-import ./model { Day, File, Model, Reading, Roof, Value, Wait }
+import ./model { Age, Day, File, Model, Reading, Roof, Value, Wait }
 
 // Each follows a good row, which then mustn't count.
 table Flaw   | ending: Str {
@@ -18,6 +20,9 @@ type Step =
   | deliver_bad(file: File, Value, Flaw)
   | take_out(file: File)
   | set_aside(file: File)  // as a run that's killed may leave it
+  | touch(file: File, Age)
+  | wait_an_hour
+  | switch_user  // between the files' owner and someone who can't be told whether they're open
   | preview(Day, Wait)
   | apply(Day, Wait)
 
@@ -42,6 +47,19 @@ fn set_aside(edit model: Model, name: Str) {
   new_name = model.set_aside_name(name) else return
   model.rename(name, new_name)
   main_host().run_function(() => io.rename("in/{name}", "in/{new_name}"))
+}
+
+fn touch(edit model: Model, name: Str, age: Age) {
+  if not model.has(name) { return }
+  model.touch(name, age)
+  main_host().run_function(() => {
+    modified = FileTime.of(Clock.now() - 1m * age.minutes)
+    file_details.set_times("in/{name}", modified, modified)
+  })
+}
+
+fn as_current_user(model: Model, run: fn() -> CommandResult) -> CommandResult {
+  if model.can_say { run() } else { as_another_user(run) }
 }
 
 fn command(day: Day, wait: Wait) -> Text { "in out --today {day.date}{wait.option}" }
@@ -69,12 +87,20 @@ fn take_step(edit model: Model, step: Step) {
       main_host().run_function(() => io.remove("in/{file.path()}"))
     }
     :set_aside(file) => set_aside(edit model, file.path())
+    :touch(file, age) => touch(edit model, file.path(), age)
+    :wait_an_hour => {
+      model.wait(60)
+      scenarios.wait(1h)
+    }
+    :switch_user => model.can_say = not model.can_say
     :preview(day, wait) => {
-      expect_same_preview(run_command(command(day, wait)), model, day, wait)
+      result = as_current_user(model, () => run_command(command(day, wait)))
+      expect_same_preview(result, model, day, wait)
       expect_same_files(model)
     }
     :apply(day, wait) => {
-      expect_same_preview(preview_and_apply(command(day, wait)), model, day, wait)
+      result = as_current_user(model, () => preview_and_apply(command(day, wait)))
+      expect_same_preview(result, model, day, wait)
       model.apply(day, wait)
       expect_same_files(model)
     }
@@ -106,6 +132,14 @@ test "so does a history in which leftovers take all the room in a name" with sce
   var steps = List<Step>()
   for _ in 0..times { steps.extend([:deliver(file, value), :set_aside(file)]) }
   check_history([], steps + [:apply(:january_8, :usual), :apply(:january_8, :usual)])
+}
+
+test "so does a history with a file of each age, for either user" with scenarios {
+  value = Value { roof: :east, start: :noon, revision: 1, wh: 1 }
+  var steps: List<Step> = [:deliver(:long, value), :touch(:long, each(Age.all))]
+  if each(false, true) { steps.extend([:set_aside(:long), :deliver(:long, value)]) }
+  if each(false, true) { steps.push(:switch_user) }
+  check_history([], steps + [:apply(:january_8, :usual), :wait_an_hour, :apply(:january_8, :usual)])
 }
 
 // The east roof's November, apart from its last half hour.

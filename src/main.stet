@@ -35,6 +35,26 @@ claim before io.Folder.remove(_, name, _) {
   name.ends_with(".clearing") or name.ends_with(".draft")
 }
 
+// An original is removed only once its upload is seen to be over. Either the system says that it
+// isn't open, or it can't say, and the file's last change is at least 30 minutes from the clock.
+claim before io.Folder.remove(folder, name, _) {
+  name.ends_with(".draft")
+    or (last io.Folder.is_open_for_writing(source, asked) returned is_open
+      and source.name == folder.name
+      and asked == name
+      and (is_open == false or (is_open is none and was_seen_idle(folder, name))))
+}
+
+spec fn was_seen_idle(folder: io.Folder, name: Str) -> Bool {
+  last io.Folder.stat(source, asked) returned found
+    and source.name == folder.name
+    and asked == name
+    and if found is some(stat) {
+      last Clock.now returned now
+        and (stat.modified.moment().micros() - now.micros()).abs() >= 30 * 60 * 1_000_000
+    }
+}
+
 // A month is planned from all that the inbox has for it, so no conflict is overlooked.
 claim before plan.plan_month(key, _, delivered, _) {
   last inbox.scan returned contents and contents.rows.get(key) is some(rows) and rows == delivered

@@ -49,6 +49,14 @@ pub table File | stem: Str | copies: Size {
 
 pub fn File.path(self) -> Text { "{@stem.repeat(@copies)}.csv" }
 
+// How long ago a file changed. A roof's clock may be ahead of ours.
+pub table Age | minutes: Int {
+  old         | 31
+  recent      | 29
+  ahead       | -29
+  far_ahead   | -31
+}
+
 pub type Few = Int where 0 <= it <= 2
 pub data Value { roof: Roof, start: Start, revision: Few, wh: Few }
 pub data Reading { roof: Roof, start: Text, revision: Int, wh: Int }
@@ -66,15 +74,29 @@ fn Reading.is_in(self, roof: Roof, month: Month) -> Bool {
 
 pub type Delivery = good(List<Reading>) | bad
 
-// `recorded` has the rows of each month that has closed, in the ledger's order.
+// `recorded` has the rows of each month that has closed, in the ledger's order. `ages` has the
+// minutes since each file changed, and `can_say` is whether the system knows which files are open.
 pub type Model {
   inbox: Map<Text, Delivery> = Map(),
+  ages: Map<Text, Int> = Map(),
+  pub can_say: Bool = true,
   recorded: Map<(Month, Roof), List<Line>> = Map(),
 }
 
 pub fn Model.new() -> Model { Model {} }
 
-pub fn Model.deliver(edit self, name: Str, take delivery: Delivery) { @inbox[name] = delivery }
+pub fn Model.deliver(edit self, name: Str, take delivery: Delivery) {
+  @inbox[name] = delivery
+  @ages[name] = 0
+}
+
+pub fn Model.touch(edit self, name: Str, age: Age) { @ages[name] = age.minutes }
+
+pub fn Model.wait(edit self, minutes: Int) {
+  for name in @inbox_names() { @ages[name] += minutes }
+}
+
+fn Model.may_be_uploading(self, name: Str) -> Bool { not @can_say and -30 < @ages[name] < 30 }
 
 pub fn Model.take_out(edit self, name: Str) { _ = @inbox.swap_remove(name) }
 
@@ -90,6 +112,7 @@ pub fn Model.set_aside_name(self, name: Str) -> Text? {
 
 pub fn Model.rename(edit self, name: Str, new_name: Str) {
   @inbox[new_name] = @inbox.swap_remove(name) else panic("the file is in the inbox")
+  @ages[new_name] = @ages[name]
 }
 
 pub fn Model.inbox_names(self) -> List<Text> { @inbox.keys().sorted() }
@@ -176,6 +199,7 @@ pub fn Model.exit_code(self, day: Day, wait: Wait) -> Int {
 
 pub fn Model.apply(edit self, day: Day, wait: Wait) {
   var staying = @bad_names() + @stuck_names(day, wait)
+  staying.extend(@inbox_names().filter(name => @may_be_uploading(name)))
   for review in @reviews() {
     if review.closes(day, wait) {
       @recorded[(review.month, review.roof)] = review.lines
@@ -256,6 +280,8 @@ pub fn Model.preview(self, day: Day, wait: Wait) -> List<Text> {
         lines.push("  leaves        {name}, until {other.roof.id} {other.month.text} closes")
       } else if @set_aside_name(name) is none {
         lines.push("  leaves        {name}, which couldn't be removed")
+      } else if @may_be_uploading(name) {
+        lines.push("  leaves        {name}, which may still be uploading")
       } else {
         lines.push("  replaces      {name}")
         replaced.add(name)
