@@ -51,7 +51,9 @@ Late rows and corrections are merged into a closed month by the next run that fi
 
 Rows that disagree at a half hour's highest revision hold that meter's month open. To settle it, deliver a higher revision, or take the wrong delivery out of the inbox. If the wrong row is already in a ledger, only a higher revision will do.
 
-**Upload under a hidden name, and rename the file when it's whole.** `--apply` leaves a file that's still open for writing, but the system can only tell it so on a local disk, and for the user's own files unless that's root. Otherwise an unfinished upload can be removed, and its later rows lost. If the folders are on a network disk, run the command from one machine only, since its locks may not reach the others.
+**Upload under a hidden name, and rename the file when it's whole.** `--apply` leaves a file that's still open for writing, but the system can only tell it so on a local disk, and for the user's own files unless that's root. Where it can't say, an original stays if its modification time is less than 30 minutes from now, either way. That goes by the clock, whatever `--today` says. Its rows count, it's listed as one that "may still be uploading", which isn't an error, and a later run removes it. **An upload that's paused for longer than that can still be removed, and its later rows lost.** So can one whose modification time is that far off, as on a network disk whose clock is wrong.
+
+If the folders are on a network disk, run the command from one machine only, since its locks may not reach the others.
 
 A preview can't foresee that the disk will refuse a step, as when it's full, that an upload will still be open, or that a disk which ignores case will give the meters `A1` and `a1` one file. `--apply` reports those, and leaves their originals.
 
@@ -68,6 +70,7 @@ If a run is interrupted, run it again. It holds the inbox's rows in memory: on a
 - A month's count of half hours is the number that have a reading. It's complete exactly when it's over and every one of them has.
 - A month is planned to close exactly when no rows disagree at a half hour's highest revision, and it's complete or past its waiting period. That goes by `--wait-days`, and by `--today` or else the clock's date in Japan. No other month is saved.
 - An original is only ever deleted under a name that ends in `.clearing`, and is given such a name only if it was just seen to be free.
+- An original is deleted only if the system has just said that it isn't open for writing, or couldn't say, and its modification time was then seen to be at least 30 minutes from the clock.
 - A preview writes and removes nothing.
 
 **Checked on every run,** with a proof that the check can't be skipped:
@@ -81,8 +84,9 @@ The proofs start from the cells that the CSV reader returns, and from the instan
 **Only tested:**
 - Splitting a CSV file into rows and cells, writing a reading's cells, finding the deliveries in the inbox, naming the archive's files, the order of their rows, and noticing a ledger whose fates were edited.
 - That a month which is planned to close does get saved, and its originals cleared.
+- That an original which may still be uploading keeps its name, and that a later run removes it.
 - The report, and that a preview says just what `--apply` then does.
-- Recovery from kills, power cuts and disk errors, runs at the same time, and deliveries that arrive during a run. The test of such a delivery on a disk like NFS needs `strace`, and is skipped without it.
+- Recovery from kills, power cuts and disk errors, runs at the same time, and deliveries that arrive during a run. The scripts that play a disk like NFS, and a system that can't say whether a file is open, need `strace`, and are skipped without it.
 - That a preview's time doesn't grow with the square of its input.
 
-Generated histories are compared with a simple model, down to each line of the report and each byte of the archive. They have previews, complete months, bad deliveries, files that were taken out or left by a crash, a name that's near the disk's limit, and three waiting periods. Each `--apply` in them follows a preview. It has to remove exactly the originals that the preview named, and change no other files but the named monthly ones and their ledgers.
+Generated histories are compared with a simple model, down to each line of the report and each byte of the archive. They have previews, complete months, bad deliveries, files that were taken out or left by a crash, a name that's near the disk's limit, files of several ages, a user who can't be told whether they're open, and three waiting periods. Each `--apply` in them follows a preview. It has to remove exactly the originals that the preview named, and change no other files but the named monthly ones and their ledgers.

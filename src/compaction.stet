@@ -15,6 +15,7 @@ pub data Outcome {
   months: Map<MeterMonth, Month>,
   originals: List<Original>,
   uncleared: Set<Text> = Set(),  // originals whose months closed, but which couldn't be removed
+  uploading: Set<Text> = Set(),  // and those that were left since they may still be uploading
   problems: List<Text>,
   other_files: Int,
 }
@@ -25,7 +26,9 @@ pub fn Outcome.open_month_of(self, original: Original) -> MeterMonth? {
 }
 
 pub fn Outcome.replaces(self, original: Original) -> Bool {
-  @open_month_of(original) is none and not @uncleared.has(original.name)
+  @open_month_of(original) is none
+    and not @uncleared.has(original.name)
+    and not @uploading.has(original.name)
 }
 
 pub fn Outcome.needs_attention(self) -> Bool {
@@ -64,18 +67,24 @@ fn settle_months(
   outcome
 }
 
-// Calls `clear` for each original whose months have all closed. It returns false for one that has
-// changed. One that has to stay doesn't stop the others.
+// Calls `clear` for each original whose months have all closed. One that has to stay doesn't stop
+// the others.
 fn Outcome.clear_originals(
   edit self,
   deliveries: io.Folder,
-  clear: fn(Str) -> Bool fails io.Error | inbox.NameTooLong,
+  clear: fn(Original) -> inbox.Clearance fails io.Error | inbox.NameTooLong,
 ) {
   for original in @originals {
     if @open_month_of(original) is not none { continue }
     reason = {
-      if clear(original.name) { continue }
-      Text("it has changed since it was read, or is still being written")
+      match clear(original) {
+        :removed => continue
+        :may_be_uploading => {
+          @uploading.add(original.name)
+          continue
+        }
+        :changed => Text("it has changed since it was read, or is still being written")
+      }
     } catch failure {
       match failure {
         inbox.NameTooLong(e) => e.text()
@@ -99,12 +108,7 @@ pub fn preview(
     summarize(plan_month(key, recorded, delivered, schedule))
   })
 
-  // An upload that's open now may be closed by the time of --apply, so it's still listed to go.
-  outcome.clear_originals(deliveries, name => {
-    _ = inbox.set_aside_name(deliveries, name)
-    true
-  })
-
+  outcome.clear_originals(deliveries, original => inbox.foresee(deliveries, original))
   outcome
 }
 
@@ -116,7 +120,7 @@ pub fn apply(deliveries: io.Folder, monthly_files: io.Folder, schedule: Schedule
     summarize(plan)
   })
 
-  outcome.clear_originals(deliveries, name => inbox.clear(deliveries, name, accounted))
+  outcome.clear_originals(deliveries, original => inbox.clear(deliveries, original, accounted))
   inbox.sync_folders_of(deliveries, outcome.originals) catch e {
     outcome.problems.push("removed originals may come back after a power cut: {e.unquoted()}")
   }

@@ -7,8 +7,11 @@ import ./readings { MeterMonth, Row }
 // taken. If a crash leaves it so, it's still a delivery, and its rows still go by the old name.
 const set_aside_suffix = ".clearing"
 
-// A delivery, and the months that its rows belong to.
-pub data Original { name: Text, months: List<MeterMonth> }
+// Where the system can't say whether a file is open, an upload is over once it's this long idle.
+const upload_pause = 30m
+
+// A delivery as it was found, and the months that its rows belong to.
+pub data Original { name: Text, modified: Moment, months: List<MeterMonth> }
 
 pub data Contents {
   originals: List<Original> = [],
@@ -54,7 +57,7 @@ spec fn has_row(rows: Map<MeterMonth, List<Row>>, row: Row) -> Bool {
 }
 
 // Splits a delivery's rows among their months.
-fn Contents.add(edit self, name: Str, take rows: List<Row>) {
+fn Contents.add(edit self, file: io.Entry, take rows: List<Row>) {
   claim if is_sorted_into_months(old @rows) { is_sorted_into_months(@rows) }
   claim every row: Row {
     has_row(@rows, row) == (has_row(old @rows, row) or (old rows).has(row))
@@ -67,7 +70,8 @@ fn Contents.add(edit self, name: Str, take rows: List<Row>) {
     @rows.get_or_insert(key, []).push(row)
   }
 
-  @originals.push(Original { name, months: months.keys().sorted() })
+  modified = file.stat.modified.moment()
+  @originals.push(Original { name: file.name, modified, months: months.keys().sorted() })
 }
 
 // Reads every delivery in the folder and below it. One that can't be read gives no rows at all.
@@ -102,14 +106,21 @@ pub fn scan(folder: io.Folder) -> Contents {
       continue
     }
 
-    contents.add(entry.name, rows)
+    contents.add(entry, rows)
   }
 
   contents
 }
 
-// Returns whether the file was removed. This goes by what the file holds now, and not by the scan.
-fn remove_if_accounted(folder: io.Folder, name: Str, accounted: Accounted) -> Bool {
+// What becomes of an original whose months have closed. `changed` includes one that's seen to be
+// open for writing.
+pub type Clearance = removed | may_be_uploading | changed
+
+// A network disk's clock may be ahead of ours.
+fn is_recent(modified: Moment) -> Bool { (Clock.now() - modified).abs() < upload_pause }
+
+// This goes by what the file holds now, and not by the scan.
+fn remove_if_accounted(folder: io.Folder, name: Str, accounted: Accounted) -> Clearance {
   claim before io.Folder.remove(within, removed, _) {
     last read_rows(source, checked) returned rows
       and source.name == within.name
@@ -120,11 +131,18 @@ fn remove_if_accounted(folder: io.Folder, name: Str, accounted: Accounted) -> Bo
   claim before io.Folder.remove(_, removed, _) { removed == name }
   claim never uses files except [files.read, io.Folder.remove]
 
-  if folder.is_open_for_writing(name) == true { return false }
-  rows = read_rows(folder, name) catch readings.Malformed(_) { return false }
-  if not rows.all(row => accounted.rows.has(row)) { return false }
+  is_open = folder.is_open_for_writing(name)
+  if is_open == true { return :changed }
+  rows = read_rows(folder, name) catch readings.Malformed(_) { return :changed }
+  if not rows.all(row => accounted.rows.has(row)) { return :changed }
+
+  // This comes after the read, so that it notices a row that was written during it.
+  if is_open is none and folder.stat(name) is some(stat) and is_recent(stat.modified.moment()) {
+    return :may_be_uploading
+  }
+
   folder.remove(name, durable: false)
-  true
+  :removed
 }
 
 // A name that's too near the disk's limit for its file to be set aside.
@@ -136,7 +154,7 @@ pub NameTooLong is Shown {
 
 // Returns the name that an original has while it's being cleared. One that an earlier run set aside
 // may still be waiting for its month, and mustn't hold this one up.
-pub fn set_aside_name(folder: io.Folder, name: Str) -> Text {
+fn set_aside_name(folder: io.Folder, name: Str) -> Text {
   if name.ends_with(set_aside_suffix) { return name }
   var set_aside = Text(name)
   loop {
@@ -175,14 +193,28 @@ fn put_back(folder: io.Folder, set_aside: Str, name: Str) {
   folder.rename_new(set_aside, name, durable: false) catch io.Error { reason: :exists, .. } {}
 }
 
-// Removes an original if every row in it is accounted for, and returns whether it did. The file is
+// Returns what `clear` is expected to do. An upload that's seen to be open now may be closed by
+// then, so it's still expected to go.
+pub fn foresee(folder: io.Folder, original: Original) -> Clearance {
+  _ = set_aside_name(folder, original.name)
+  if is_recent(original.modified) and folder.is_open_for_writing(original.name) is none {
+    :may_be_uploading
+  } else {
+    :removed
+  }
+}
+
+// Removes an original if its upload is over and every row in it is accounted for. The file is
 // renamed before it's checked, so that a roof which delivers under the same name between the check
 // and the removal can't lose the new file.
-pub fn clear(folder: io.Folder, name: Str, accounted: Accounted) -> Bool {
-  set_aside = move_aside(folder, name)
-  was_removed = remove_if_accounted(folder, set_aside, accounted)
-  if not was_removed { put_back(folder, set_aside, name) }
-  was_removed
+pub fn clear(folder: io.Folder, original: Original, accounted: Accounted) -> Clearance {
+  // An upload isn't renamed if that can be helped, since its roof may open it by name again.
+  if foresee(folder, original) is :may_be_uploading { return :may_be_uploading }
+
+  set_aside = move_aside(folder, original.name)
+  clearance = remove_if_accounted(folder, set_aside, accounted)
+  if clearance is not :removed { put_back(folder, set_aside, original.name) }
+  clearance
 }
 
 // Makes the removals durable, which is far quicker for all of them at once.

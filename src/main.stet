@@ -37,7 +37,7 @@ claim before io.Folder.remove(_, name, _) {
 
 // An original is removed only once its upload is seen to be over. Either the system says that it
 // isn't open, or it can't say, and the file's last change is at least 30 minutes from the clock.
-claim before io.Folder.remove(folder, name, _) {
+claim before io.Folder.remove(folder, name, _) inside inbox.remove_if_accounted, archive.save {
   name.ends_with(".draft")
     or (last io.Folder.is_open_for_writing(source, asked) returned is_open
       and source.name == folder.name

@@ -355,6 +355,18 @@ test "a correction that arrives under the same name during a run isn't lost" wit
   })
 }
 
+test "nor is an upload that starts over during a run, where the system can't say" with scenarios {
+  with_tool(() => {
+    row = "a,2026-11-01T12:00:00+09:00,1,7"
+    deliver("1.csv", [row])
+    scenarios.wait(1h)
+
+    // So far it has only a row that's accounted for, so nothing but its time shows that it's new.
+    if not as_another_user(() => apply_with_interference(() => deliver("1.csv", [row]))) { return }
+    expect names_in("in") == ["1.csv"]
+  })
+}
+
 test "if a file is spoiled as it's written, its originals stay" with scenarios {
   spoiled = each("out/2026-11/.a.csv.draft", "out/ledgers/2026-11/.a.csv.draft")
   with_tool(() => {

@@ -54,6 +54,8 @@ fn original_text(outcome: Outcome, original: Original) -> Text {
     "leaves        {original.name}, until {key.meter} {key.month} closes"
   } else if outcome.uncleared.has(original.name) {
     "leaves        {original.name}, which couldn't be removed"
+  } else if outcome.uploading.has(original.name) {
+    "leaves        {original.name}, which may still be uploading"
   } else {
     "replaces      {original.name}"
   }
