@@ -142,6 +142,19 @@ test "so does a history with a file of each age, for either user" with scenarios
   check_history([], steps + [:apply(:january_8, :usual), :wait_an_hour, :apply(:january_8, :usual)])
 }
 
+test "so does a history in which a closed month is corrected, on each day" with scenarios {
+  value = Value { roof: :east, start: :noon, revision: 1, wh: 1 }
+  check_history(
+    [],
+    [
+      :deliver(:a, value),
+      :apply(:december_1, :zero),
+      :deliver_two(:b, Value { ..value, revision: 2 }, Value { ..value, roof: :west }),
+      :apply(each(Day.all), each(Wait.all)),
+    ],
+  )
+}
+
 // The east roof's November, apart from its last half hour.
 fn nearly_a_month() -> List<Reading> {
   List.filled_by(1439, at => {
@@ -187,5 +200,9 @@ test "only its own last half hour completes a month, and a conflict still holds 
     // Now it's the ledger that makes the month complete.
     :deliver(:c, Value { ..last_half_hour, revision: 2 }),
     :apply(:december_1, :long),
+
+    // It has closed, though on this day it isn't over, and so isn't complete.
+    :deliver(:c, last_half_hour),
+    :apply(:november_30, :usual),
   ])
 }

@@ -131,7 +131,7 @@ fn Model.lines_of(self, name: Str, roof: Roof, month: Month) -> List<Line> {
 }
 
 // A month as a run finds it. `lines` are in order of time, and then of revision.
-data Review { month: Month, roof: Roof, lines: List<Line>, originals: List<Text> }
+data Review { month: Month, roof: Roof, has_closed: Bool, lines: List<Line>, originals: List<Text> }
 
 // Returns the months that have a row in the inbox.
 fn Model.reviews(self) -> List<Review> {
@@ -143,7 +143,7 @@ fn Model.reviews(self) -> List<Review> {
       delivered = originals.flat_map(name => @lines_of(name, roof, month))
       once_each = Set.of((@recorded.get((month, roof)) else []) + delivered).keys()
       lines = once_each.sorted_by(line => (line.reading.start[..], line.reading.revision))
-      reviews.push(Review { month, roof, lines, originals })
+      reviews.push(Review { month, roof, has_closed: @recorded.has((month, roof)), lines, originals })
     }
   }
 
@@ -178,9 +178,13 @@ fn Review.is_held(self) -> Bool { not @with_fate("conflict").is_empty() }
 
 fn Review.is_complete(self) -> Bool { @half_hours() == @month.half_hours }
 
-fn Review.closes(self, day: Day, wait: Wait) -> Bool {
+fn Review.is_due(self, day: Day, wait: Wait) -> Bool {
   days_to_wait = if @is_complete() { 0 } else { wait.days }
-  not @is_held() and day.number > @month.last_day + days_to_wait
+  day.number > @month.last_day + days_to_wait
+}
+
+fn Review.closes(self, day: Day, wait: Wait) -> Bool {
+  not @is_held() and (@has_closed or @is_due(day, wait))
 }
 
 // Returns the originals whose months all close, but whose names are too long to set aside.
@@ -231,7 +235,7 @@ pub fn Model.archive(self) -> Map<Text, Text> {
 fn Review.standing(self, day: Day, wait: Wait) -> Text {
   conflicts = @with_fate("conflict").size
   if conflicts > 0 { return "held open by {conflicts.with_noun("conflict")}" }
-  if @closes(day, wait) {
+  if @is_due(day, wait) {
     return if @is_complete() {
       "would close, complete"
     } else {
@@ -239,6 +243,7 @@ fn Review.standing(self, day: Day, wait: Wait) -> Text {
     }
   }
 
+  if @has_closed { return "would close, already in the archive" }
   if day.number <= @month.last_day { return "open, the month isn't over" }
   closing_day = @month.last_day + wait.days + 1
   "open, waiting {(closing_day - day.number).with_noun("more day")}"

@@ -51,6 +51,9 @@ pub fn plan_month(key: MeterMonth, recorded: [Row], delivered: [Row], schedule: 
   claim (result.decision is :close(_))
     == (result.readiness is :complete | :waited_out and not resolution.has_conflict(merged))
 
+  // The bills come from the archive, so only a conflict keeps a row out of a month that's there.
+  claim if not recorded.is_empty() { result.decision is not :wait }
+
   // Closing a month again forgets nothing that was recorded, and invents nothing.
   claim if result.decision is :close(entries) {
     (every row in recorded { has_entry(entries, row) })
