@@ -3,11 +3,10 @@
 ## Open questions
 1. **Does a higher revision settle a conflict?** Here it does, though the spec says only that a conflict holds its month open. Two readings that disagree at revision 1 are both superseded by revision 2, and the month can close. Otherwise the only way out would be to delete a delivery by hand.
 2. **Should a delivery that can't be read hold its month open?** Here it doesn't, since its month isn't known. So a month can close on one reading while a conflicting one is in a bad file, and once that's mended only a higher revision settles it. The alternative is to close nothing while any file is bad.
-3. **Does a month that has closed stay closed?** Here each run judges it afresh. If an incomplete month was closed early with `--wait-days 0`, a run with the usual period calls it open, and its corrections wait until that period has passed. The alternative is to merge them at once into any month that has a ledger.
-4. **Should an inbox that looks like an archive be refused?** Here it isn't. With INBOX and ARCHIVE swapped, `--apply` takes the monthly files for deliveries, and moves their readings into the other folder. No reading is lost, but a later run records each of them again as repeated. The alternative is a marker file in the archive.
-5. **Whose month does a conflict hold open?** Here, only that meter's. Each meter has its own monthly file, so one roof doesn't hold up the others.
-6. **What does a delivery look like?** The spec gives no format. Here it's a CSV file with the columns `meter,start,revision,wh`, where `wh` is the energy of one half hour and not a running total.
-7. **How long is the waiting period?** Here it's 7 days after the month's last day, unless the operator says otherwise.
+3. **Should an inbox that looks like an archive be refused?** Here it isn't. With INBOX and ARCHIVE swapped, `--apply` takes the monthly files for deliveries, and moves their readings into the other folder. No reading is lost, but a later run records each of them again as repeated. The alternative is a marker file in the archive.
+4. **Whose month does a conflict hold open?** Here, only that meter's. Each meter has its own monthly file, so one roof doesn't hold up the others.
+5. **What does a delivery look like?** The spec gives no format. Here it's a CSV file with the columns `meter,start,revision,wh`, where `wh` is the energy of one half hour and not a running total.
+6. **How long is the waiting period?** Here it's 7 days after the month's last day, unless the operator says otherwise.
 
 ## Rules that must always hold
 1. No reading is lost. An original is removed only when every row in it has been read back from the archive, whatever crashes or arrives meanwhile.
@@ -15,7 +14,7 @@
 3. No half hour is counted twice, and the reading that counts is the one with the highest revision.
 4. A monthly file's watt-hours are exactly those of the kept rows.
 5. The command never chooses between readings that conflict. Their month stays open.
-6. A month closes only when it's complete or past its waiting period, by the calendar in Japan.
+6. A month closes for the first time only when it's complete or past its waiting period, by the calendar in Japan, and never waits again.
 7. A preview changes nothing, and names the monthly files and originals that `--apply` would write and remove.
 8. A month's files have only that meter's rows for that month.
 9. Where the system can't say whether a file is open, one that changed in the last 30 minutes is never removed.

@@ -47,7 +47,7 @@ A meter's month, in Japan's time, closes once it's over and has every half hour,
 - `2026-11/roof-17.csv`, the **monthly file**, has the kept readings in order of time, in the same format as a delivery.
 - `ledgers/2026-11/roof-17.csv`, the **ledger**, has every input row, the file and line that it came from, and its fate. The first row with a half hour's highest revision is `kept`, its copies are `repeated`, and lower revisions are `superseded`.
 
-Late rows and corrections are merged into a closed month by the next run that finds it complete or past its waiting period. That needs its ledger, so leave the archive where it is.
+A month that has rows in its ledger stays closed. The next `--apply` merges its late rows and corrections, whatever the date and the waiting period. If it's neither complete nor past that period, the report gives the reason "already in the archive". Merging needs the ledger, so leave the archive where it is.
 
 Rows that disagree at a half hour's highest revision hold that meter's month open. To settle it, deliver a higher revision, or take the wrong delivery out of the inbox. If the wrong row is already in a ledger, only a higher revision will do.
 
@@ -68,7 +68,7 @@ If a run is interrupted, run it again. It holds the inbox's rows in memory: on a
 - No half hour is kept twice, and the kept row has its highest revision. A repeated row equals a kept reading, and a superseded row has a lower revision than the kept one of the same meter and time.
 - The readings written to the monthly file are the kept ones, and add up to exactly the kept rows' watt-hours. Kept, repeated and superseded together add up to all the rows' watt-hours.
 - A month's count of half hours is the number that have a reading. It's complete exactly when it's over and every one of them has.
-- A month is planned to close exactly when no rows disagree at a half hour's highest revision, and it's complete or past its waiting period. That goes by `--wait-days`, and by `--today` or else the clock's date in Japan. No other month is saved.
+- A month is planned to close exactly when no rows disagree at a half hour's highest revision, and it's complete, is past its waiting period or is planned with rows from its ledger. The period goes by `--wait-days`, and by `--today` or else the clock's date in Japan. No other month is saved.
 - An original is only ever deleted under a name that ends in `.clearing`, and is given such a name only if it was just seen to be free.
 - An original is deleted only if the system has just said that it isn't open for writing, or couldn't say, and its modification time was then seen to be at least 30 minutes from the clock.
 - A preview writes and removes nothing.
@@ -83,6 +83,7 @@ The proofs start from the cells that the CSV reader returns, and from the instan
 
 **Only tested:**
 - Splitting a CSV file into rows and cells, writing a reading's cells, finding the deliveries in the inbox, naming the archive's files, the order of their rows, and noticing a ledger whose fates were edited.
+- That a month which isn't saved, as in a preview, was planned with its ledger's rows.
 - That a month which is planned to close does get saved, and its originals cleared.
 - That an original which may still be uploading keeps its name, and that a later run removes it.
 - The report, and that a preview says just what `--apply` then does.

@@ -51,25 +51,28 @@ pub fn HalfHour.month(self) -> YearMonth { @day.year_month() }
 
 pub fn half_hours_in(month: YearMonth) -> Int { month.last_day().day * half_hours_per_day }
 
-// Whether a month may close, as far as the calendar goes.
-pub type Readiness = complete | waited_out | not_over | waiting(days_left: Int)
+// Whether a month may close, conflicts aside. `archived` is one that may only because it has
+// before.
+pub type Readiness = complete | waited_out | archived | not_over | waiting(days_left: Int)
 
 // `wait_days` is how many whole days after its last one an incomplete month stays open.
 pub data Schedule { today: Date, wait_days: Size }
 
 // `half_hours` is how many of the month's half hours have a reading.
-pub fn Schedule.readiness(self, month: YearMonth, half_hours: Int) -> Readiness {
+pub fn Schedule.readiness(self, month: YearMonth, half_hours: Int, has_closed: Bool) -> Readiness {
   spec days_past = @today.day_number() - month.last_day().day_number()
   spec is_full = half_hours == 48 * time.days_in_month(month.year, month.month)
   claim (result is :complete) == (days_past > 0 and is_full)
   claim (result is :waited_out) == (days_past > @wait_days and not is_full)
+  claim (result is :archived) == (has_closed and result is not :complete | :waited_out)
 
-  // Whatever was delivered, a month doesn't close while it can still produce energy.
+  // Whatever was delivered, a month doesn't first close while it can still produce energy.
   claim if result is :complete | :waited_out { @today.day_number() > month.last_day().day_number() }
 
   days_since_end = time.days_between(month.last_day(), @today)
-  if days_since_end <= 0 { return :not_over }
-  if half_hours == half_hours_in(month) { return :complete }
+  if days_since_end > 0 and half_hours == half_hours_in(month) { return :complete }
   if days_since_end > @wait_days { return :waited_out }
+  if has_closed { return :archived }
+  if days_since_end <= 0 { return :not_over }
   :waiting(@wait_days + 1 - days_since_end)
 }

@@ -2,7 +2,7 @@ fn in_japan(text: Str) -> Text? { HalfHour.parse(text).map(start => start.text()
 
 fn readiness(month: Str, half_hours: Int, today: Str, wait_days: Size = 7) -> Readiness? {
   schedule = Schedule { today: try Date.parse(today), wait_days }
-  schedule.readiness(try YearMonth.parse(month), half_hours)
+  schedule.readiness(try YearMonth.parse(month), half_hours, has_closed: false)
 }
 
 test "a time with any offset is placed on the calendar in Japan" {

@@ -143,7 +143,13 @@ fn Model.reviews(self) -> List<Review> {
       delivered = originals.flat_map(name => @lines_of(name, roof, month))
       once_each = Set.of((@recorded.get((month, roof)) else []) + delivered).keys()
       lines = once_each.sorted_by(line => (line.reading.start[..], line.reading.revision))
-      reviews.push(Review { month, roof, has_closed: @recorded.has((month, roof)), lines, originals })
+      reviews.push(Review {
+        month,
+        roof,
+        has_closed: @recorded.has((month, roof)),
+        lines,
+        originals,
+      })
     }
   }
 

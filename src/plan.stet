@@ -46,10 +46,11 @@ pub fn plan_month(key: MeterMonth, recorded: [Row], delivered: [Row], schedule: 
 
   claim (result.readiness is :complete) == (is_over and not has_gap)
 
-  claim result.readiness == schedule.readiness(key.month, result.half_hours)
+  claim result.readiness
+    == schedule.readiness(key.month, result.half_hours, not recorded.is_empty())
   claim (result.decision is :hold(_)) == resolution.has_conflict(merged)
-  claim (result.decision is :close(_))
-    == (result.readiness is :complete | :waited_out and not resolution.has_conflict(merged))
+  spec may_close = result.readiness is :complete | :waited_out or not recorded.is_empty()
+  claim (result.decision is :close(_)) == (may_close and not resolution.has_conflict(merged))
 
   // The bills come from the archive, so only a conflict keeps a row out of a month that's there.
   claim if not recorded.is_empty() { result.decision is not :wait }
@@ -78,13 +79,13 @@ pub fn plan_month(key: MeterMonth, recorded: [Row], delivered: [Row], schedule: 
     has_reading(rows, at) == (has_reading(recorded, at) or has_reading(delivered, at))
   }
 
-  readiness = schedule.readiness(key.month, half_hours)
+  readiness = schedule.readiness(key.month, half_hours, has_closed: not recorded.is_empty())
   entries = resolution.resolve(rows) catch unresolved {
     return Plan { half_hours, readiness, decision: :hold(unresolved.conflicts) }
   }
 
   decision: Decision = match readiness {
-    :complete | :waited_out => :close(entries)
+    :complete | :waited_out | :archived => :close(entries)
     :not_over | :waiting(_) => :wait
   }
 

@@ -18,6 +18,7 @@ fn readiness_text(readiness: Readiness) -> Text {
   match readiness {
     :complete => "complete"
     :waited_out => "past its waiting period"
+    :archived => "already in the archive"
     :not_over => "the month isn't over"
     :waiting(days_left) => "waiting {days_left.with_noun("more day")}"
   }
