@@ -26,6 +26,8 @@ pub fn as_another_user<T: Owned>(f: fn() -> T) -> T {
 
 pub fn all_files() -> Map<Text, List<u8>> { main_host().edit_disk(disk => copy disk.files) }
 
+pub fn all_folders() -> List<Text> { main_host().edit_disk(disk => disk.folders.keys().sorted()) }
+
 pub fn names_in(folder: Str) -> List<Text> {
   all_files()
     .keys()

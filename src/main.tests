@@ -2,7 +2,8 @@
 import sim
 import server/scenarios { CommandResult, check_concurrent, read_file, run_command, write_file }
 import ./helpers {
-  all_files, as_another_user, compact, deliver, deliver_sample, header, names_in, preview_and_apply,
+  all_files, all_folders, as_another_user, compact, deliver, deliver_sample, header, names_in,
+  preview_and_apply,
 }
 
 fn with_tool(scene: fn()) { scenarios.run(main, autostart: false, scene) }
@@ -227,6 +228,38 @@ test "a ledger with no rows doesn't make its month a closed one" with scenarios 
     deliver("1.csv", ["a,2026-11-01T12:00:00+09:00,1,10"])
     expect preview_and_apply("in out --today 2026-12-02").stdout
       .starts_with("a 2026-11: open, waiting 6 more days")
+  })
+}
+
+test "a run with the folders swapped is refused, and changes nothing" with scenarios {
+  (archive, option) = (each("in", "elsewhere"), each("", " --apply"))
+  with_tool(() => {
+    close_november_early()
+    deliver("other.csv", ["roof-18,2026-11-30T12:00:00+09:00,1,700"])
+    before = (all_files(), all_folders())
+    stderr = "meter-compact: INBOX looks like an archive, "
+      + "since it has the ledger out/ledgers/2026-11/roof-17.csv\n"
+    expect run_command("out {archive} --today 2026-12-10{option}")
+      == CommandResult { exit_code: 2, stderr }
+    expect (all_files(), all_folders()) == before
+  })
+}
+
+test "a delivery that only has a ledger's name is still a delivery" with scenarios {
+  with_tool(() => {
+    deliver("ledgers/2026-11/roof-17.csv", ["roof-17,2026-11-30T12:00:00+09:00,1,1200"])
+    stdout = """
+      roof-17 2026-11: closed, past its waiting period (1 of 1,440 half hours)
+        monthly file  2026-11/roof-17.csv
+        kept          1 row, 1,200 Wh
+        repeated      0 rows, 0 Wh
+        superseded    0 rows, 0 Wh
+        replaces      ledgers/2026-11/roof-17.csv
+      Closed 1 month, removed 1 original and left 0.
+
+      """
+
+    expect run_command("in out --today 2026-12-10 --apply") == CommandResult { stdout }
   })
 }
 
