@@ -25,6 +25,7 @@ type Step =
   | switch_user  // between the files' owner and someone who can't be told whether they're open
   | preview(Day, Wait)
   | apply(Day, Wait)
+  | swap_folders(Day, is_applied: Bool)
 
 fn row_text(value: Value) -> Text {
   "{value.roof.id},{value.start.delivered_as},{value.revision},{value.wh}\n"
@@ -102,6 +103,14 @@ fn take_step(edit model: Model, step: Step) {
       result = as_current_user(model, () => preview_and_apply(command(day, wait)))
       expect_same_preview(result, model, day, wait)
       model.apply(day, wait)
+      expect_same_files(model)
+    }
+    :swap_folders(day, is_applied) => {
+      result = run_command("out in --today {day.date}{if is_applied { " --apply" } else { "" }}")
+      is_refused = result.exit_code == 2
+        and result.stdout.is_empty()
+        and result.stderr.contains("INBOX looks like an archive")
+      expect is_refused == not model.archive().is_empty()
       expect_same_files(model)
     }
   }

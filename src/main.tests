@@ -429,6 +429,15 @@ test "so it does if the interrupted run was making the archive" with scenarios {
   })
 }
 
+test "whatever fails, a run with the folders swapped changes no file" with scenarios {
+  with_tool(() => {
+    close_november_and_deliver_more()
+    before = all_files()
+    simulate(() => { _ = run_command("out in --today 2027-01-07 --apply") })
+    expect all_files() == before
+  })
+}
+
 test "a power cut after a run brings back no original in a subfolder" with scenarios {
   with_tool(() => {
     deliver_sample()
