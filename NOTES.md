@@ -3,10 +3,9 @@
 ## Open questions
 1. **Does a higher revision settle a conflict?** Here it does, though the spec says only that a conflict holds its month open. Two readings that disagree at revision 1 are both superseded by revision 2, and the month can close. Otherwise the only way out would be to delete a delivery by hand.
 2. **Should a delivery that can't be read hold its month open?** Here it doesn't, since its month isn't known. So a month can close on one reading while a conflicting one is in a bad file, and once that's mended only a higher revision settles it. The alternative is to close nothing while any file is bad.
-3. **Should an inbox that looks like an archive be refused?** Here it isn't. With INBOX and ARCHIVE swapped, `--apply` takes the monthly files for deliveries, and moves their readings into the other folder. No reading is lost, but a later run records each of them again as repeated. The alternative is a marker file in the archive.
-4. **Whose month does a conflict hold open?** Here, only that meter's. Each meter has its own monthly file, so one roof doesn't hold up the others.
-5. **What does a delivery look like?** The spec gives no format. Here it's a CSV file with the columns `meter,start,revision,wh`, where `wh` is the energy of one half hour and not a running total.
-6. **How long is the waiting period?** Here it's 7 days after the month's last day, unless the operator says otherwise.
+3. **Whose month does a conflict hold open?** Here, only that meter's. Each meter has its own monthly file, so one roof doesn't hold up the others.
+4. **What does a delivery look like?** The spec gives no format. Here it's a CSV file with the columns `meter,start,revision,wh`, where `wh` is the energy of one half hour and not a running total.
+5. **How long is the waiting period?** Here it's 7 days after the month's last day, unless the operator says otherwise.
 
 ## Rules that must always hold
 1. No reading is lost. An original is removed only when every row in it has been read back from the archive, whatever crashes or arrives meanwhile.
@@ -18,6 +17,7 @@
 7. A preview changes nothing, and names the monthly files and originals that `--apply` would write and remove.
 8. A month's files have only that meter's rows for that month.
 9. Where the system can't say whether a file is open, one that changed in the last 30 minutes is never removed.
+10. A run with the folders swapped changes nothing once the archive has a ledger.
 
 ## Other rules
 - A row is identified by its file's name, its line and its reading. The same file delivered again under the same name adds nothing to the ledger, and under another name its rows are repeats.
@@ -30,5 +30,6 @@
 - An original whose name has no room for that, as at 247 bytes or more, stays and is reported, in a preview too. Its rows count. That's so even if it may still be uploading.
 - An original that has gained or changed rows during the run stays, and is reported, unless the run had already found that it may still be uploading. One that the system says is open for writing stays, and is reported.
 - The inbox and the archive can't be inside one another. A run that finds either in use by an `--apply` exits with 2 at once, and so does an `--apply` that finds a preview running.
+- If something in INBOX that might be a ledger, or hold one, can't be read, the run exits with 2 and changes nothing. A link is never taken for a ledger or its folder.
 - In a file name that isn't UTF-8, such as one in Shift JIS, each bad byte is shown as U+FFFD, and is recorded in the ledger as U+10FE00 plus the byte.
 - The archive's files are for programs, so cells aren't escaped for spreadsheets.

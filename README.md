@@ -49,6 +49,8 @@ A meter's month, in Japan's time, closes once it's over and has every half hour,
 
 A month that has rows in its ledger stays closed. The next `--apply` merges its late rows and corrections, whatever the date and the waiting period. If it's neither complete nor past that period, the report gives the reason "already in the archive". Merging needs the ledger, so leave the archive where it is.
 
+An INBOX that looks like an archive is refused with exit code 2, so swapping the folders changes nothing. That's one with a file `ledgers/YYYY-MM/METER.csv` whose first line is a ledger's header. **An archive's month folder, given alone as INBOX, isn't recognized,** and nor is an archive further down in INBOX. Their monthly files are taken for deliveries, and removed.
+
 Rows that disagree at a half hour's highest revision hold that meter's month open. To settle it, deliver a higher revision, or take the wrong delivery out of the inbox. If the wrong row is already in a ledger, only a higher revision will do.
 
 **Upload under a hidden name, and rename the file when it's whole.** `--apply` leaves a file that's still open for writing, but the system can only tell it so on a local disk, and for the user's own files unless that's root. Where it can't say, an original stays if its modification time is less than 30 minutes from now, either way. That goes by the clock, whatever `--today` says. Its rows count, it's listed as one that "may still be uploading", which isn't an error, and a later run removes it. **An upload that's paused for longer than that can still be removed, and its later rows lost.** So can one whose modification time is that far off, as on a network disk whose clock is wrong.
@@ -71,6 +73,7 @@ If a run is interrupted, run it again. It holds the inbox's rows in memory: on a
 - A month is planned to close exactly when no rows disagree at a half hour's highest revision, and it's complete, is past its waiting period or is planned with rows from its ledger. The period goes by `--wait-days`, and by `--today` or else the clock's date in Japan. No other month is saved.
 - An original is only ever deleted under a name that ends in `.clearing`, and is given such a name only if it was just seen to be free.
 - An original is deleted only if the system has just said that it isn't open for writing, or couldn't say, and its modification time was then seen to be at least 30 minutes from the clock.
+- No delivery is read, and no archive is made, until a search of INBOX for a ledger has finished and found none. The search itself is only tested.
 - A preview writes and removes nothing.
 
 **Checked on every run,** with a proof that the check can't be skipped:
@@ -90,4 +93,4 @@ The proofs start from the cells that the CSV reader returns, and from the instan
 - Recovery from kills, power cuts and disk errors, runs at the same time, and deliveries that arrive during a run. The scripts that play a disk like NFS, and a system that can't say whether a file is open, need `strace`, and are skipped without it.
 - That a preview's time doesn't grow with the square of its input.
 
-Generated histories are compared with a simple model, down to each line of the report and each byte of the archive. They have previews, complete months, bad deliveries, files that were taken out or left by a crash, a name that's near the disk's limit, files of several ages, a user who can't be told whether they're open, and three waiting periods. Each `--apply` in them follows a preview. It has to remove exactly the originals that the preview named, and change no other files but the named monthly ones and their ledgers.
+Generated histories are compared with a simple model, down to each line of the report and each byte of the archive. They have previews, complete months, bad deliveries, files that were taken out or left by a crash, a name that's near the disk's limit, files of several ages, a user who can't be told whether they're open, swapped folders, and three waiting periods. Each `--apply` in them follows a preview. It has to remove exactly the originals that the preview named, and change no other files but the named monthly ones and their ledgers.

@@ -1,7 +1,8 @@
 // The folder of monthly files. Each has a ledger, from which it can be made again.
 import io
+import time { YearMonth }
 import ./ledger
-import ./readings { Malformed, MeterMonth, Row, belongs_to }
+import ./readings { Malformed, Meter, MeterMonth, Row, belongs_to }
 import ./resolution { Entry }
 
 // A file that isn't as this program writes it.
@@ -17,7 +18,49 @@ const unreadable = "its replacement wouldn't read back"
 pub fn monthly_name(key: MeterMonth) -> Text { "{key.month}/{key.meter}.csv" }
 
 // Ledgers have their own folder, so that adding up a month's folder counts each reading once.
-fn ledger_name(key: MeterMonth) -> Text { "ledgers/{monthly_name(key)}" }
+const ledgers_folder = "ledgers"
+
+fn ledger_name(key: MeterMonth) -> Text { "{ledgers_folder}/{monthly_name(key)}" }
+
+// The reverse of `monthly_name`.
+fn parse_monthly_name(name: Str) -> MeterMonth? {
+  (month, file_name) = name.cut('/')
+  meter = try Meter.of(try (try file_name).strip_suffix(".csv"))
+  MeterMonth { month: try YearMonth.parse(month), meter }
+}
+
+fn starts_like_ledger(folder: io.Folder, name: Str) -> Bool {
+  file = folder.open(name)
+  var reader = file.reader()
+  reader.read_line() is some(line) and ledger.is_header(line)
+}
+
+// Returns the name of a ledger that shows this folder to be an archive. What can't be read might be
+// one, so if there's no other, this fails.
+pub fn find_ledger(folder: io.Folder) -> Text? {
+  if folder.stat(ledgers_folder)?.kind is not some(:folder) { return none }
+
+  var failures = List<io.Error>()
+  entries = folder.walk(
+    ledgers_folder,
+    enter: name => YearMonth.parse(name) is not none,
+    on_failure: (_, e) => failures.push(e),
+  )
+
+  for entry in entries {
+    if entry.stat.kind is not :file { continue }
+    name = ledger_name(parse_monthly_name(entry.name) else continue)
+    is_ledger = starts_like_ledger(folder, name) catch e {
+      failures.push(e)
+      continue
+    }
+
+    if is_ledger { return name }
+  }
+
+  if failures.first() is some(e) { fail e }
+  none
+}
 
 fn read_if_present(folder: io.Folder, name: Str) -> List<u8>? {
   claim before io.Folder.read(source, path, _) { source.name == folder.name and path == name }

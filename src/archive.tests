@@ -1,3 +1,4 @@
+import file_details
 import system { FakeDisk }
 import time { Date, YearMonth }
 import ./calendar { HalfHour }
@@ -79,13 +80,14 @@ test "only rows that were read back are accounted for" {
   expect io.read_text(ledger_path) == ledger_text and io.read_text(monthly_path) == monthly_text
 }
 
-test "any meter that a delivery may name can have its month saved" {
+test "any meter that a delivery may name can have its month saved, and its ledger found" {
   meter = each("a", "Z", "0", "-", "_").repeat(each(1..=300))
   rows = readings.parse_rows("1.csv", monthly_text.replace("\na,", "\n{meter},")) catch _ { return }
   month = rows[0].reading.meter_month()
   var accounted = Accounted.new()
   accounted.store(archive_with(none, none), month, resolution.resolve(rows), rows)
   expect accounted.rows.keys() == rows
+  expect find_ledger(archive_with(none, none)) == ledger_name(month)
 }
 
 test "a full disk leaves the old ledger, and accounts for nothing" {
@@ -119,4 +121,65 @@ test "a draft that doesn't read back doesn't replace the old file" {
   Fs.read.answer_next(:ok(copy "garbage".bytes))
   expect save(folder, ledger_name(key), "new") fails Damaged { .. }
   expect io.read_text(ledger_path) == ledger_text
+}
+
+const ledger_header = "meter,start,revision,wh,fate,source,line"
+
+test "a ledger is known by its first line, whatever became of the rest" {
+  contents = each(
+    concat([ledger_text]),
+    concat([ledger_header]),
+    concat([ledger_header, "\n", [0xff, '"']]),
+    concat(["\u{feff}", ledger_text.replace("\n", "\r\n")]),
+    concat([ledger_text.replace("meter", "\"meter\"")]),
+  )
+
+  Fs.write_file("archive/ledgers/2026-10/a.csv", monthly_text)
+  Fs.write_file(ledger_path, contents)
+  expect find_ledger(archive_with(none, none)) == "ledgers/2026-11/a.csv"
+}
+
+test "a file with another first line isn't a ledger" {
+  text = each("", monthly_text, "{ledger_header},note\n", "note\n{ledger_text}", "\"{ledger_text}")
+  expect find_ledger(archive_with(text, none)) is none
+}
+
+test "nor is one with another name" {
+  name = each(
+    "ledgers",
+    "ledgers/a.csv",
+    "ledgers/2026-11",
+    "ledgers/2026-13/a.csv",
+    "ledgers/2026-11/a.txt",
+    "ledgers/2026-11/a b.csv",
+    "ledgers/2026-11/.csv",
+    "ledgers/2026-11/a.csv/a.csv",
+    "old/ledgers/2026-11/a.csv",
+    "2026-11/a.csv",
+  )
+
+  Fs.write_file("archive/{name}", ledger_text)
+  expect find_ledger(archive_with(none, none)) is none
+}
+
+test "nor is a link" {
+  Fs.write_file("other/2026-11/a.csv", ledger_text)
+  folder = archive_with(none, none)
+  if each(true, false) {
+    file_details.make_symlink("/here/other", "archive/ledgers")
+  } else {
+    folder.make_folders("ledgers/2026-11")
+    file_details.make_symlink("/here/other/2026-11/a.csv", ledger_path)
+  }
+
+  expect io.read_text(ledger_path) == ledger_text and find_ledger(folder) is none
+}
+
+test "what can't be read might be a ledger, and doesn't hide another" {
+  folder = archive_with(ledger_text, none)
+  file_details.chmod(each("archive/ledgers/2026-11", "archive/ledgers/2026-11/a.csv"), 0)
+  expect find_ledger(folder) fails io.Error { reason: :denied, .. }
+
+  Fs.write_file("archive/ledgers/2026-12/a.csv", ledger_text)
+  expect find_ledger(folder) == "ledgers/2026-12/a.csv"
 }

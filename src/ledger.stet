@@ -27,3 +27,9 @@ pub fn parse(contents: [u8]) -> List<Entry> {
     Entry { row: Row { reading, source: cells[5], line: source_line }, fate }
   })
 }
+
+// This accepts whatever `parse` does, such as the quotes that a spreadsheet may add.
+pub fn is_header(line: [u8]) -> Bool {
+  _ = parse(concat([line, "\n"])) catch _ { return false }
+  true
+}

@@ -55,6 +55,13 @@ spec fn was_seen_idle(folder: io.Folder, name: Str) -> Bool {
     }
 }
 
+// No folder is taken for the inbox, and no archive is made, until a search has found no ledger.
+claim before inbox.scan(folder) {
+  last archive.find_ledger(searched) returned none and searched.name == folder.name
+}
+
+claim before io.Folder.open_or_create(_) { last archive.find_ledger returned none }
+
 // A month is planned from all that the inbox has for it, so no conflict is overlooked.
 claim before plan.plan_month(key, _, delivered, _) {
   last inbox.scan returned contents and contents.rows.get(key) is some(rows) and rows == delivered
@@ -98,16 +105,24 @@ Options is cli.Cli {
   today as "--today YYYY-MM-DD"
 }
 
-type Refusal = overlapping_folders | impossible_clock | busy
+type Refusal = overlapping_folders | inbox_is_archive(ledger: Text) | impossible_clock | busy
 
 // Previews can share a folder with each other, but not with a run that changes it.
 fn lock(folder: io.Folder, shared: Bool) -> io.Lock {
   folder.lock(0s, shared) catch io.Error { reason: :busy, .. } { fail Refusal.busy }
 }
 
+// An archive's monthly files would pass for deliveries, and be removed.
+fn refuse_archive(deliveries: io.Folder) {
+  if archive.find_ledger(deliveries) is some(name) {
+    fail Refusal.inbox_is_archive(deliveries.name_of(name))
+  }
+}
+
 fn preview(inbox_path: Path, archive_path: Path, schedule: Schedule) -> Outcome {
   deliveries = io.Folder.open_to_read(inbox_path)
   _inbox_lock = lock(deliveries, shared: true)
+  refuse_archive(deliveries)
   if not io.exists(archive_path) { return compaction.preview(deliveries, none, schedule) }
 
   monthly_files = io.Folder.open_to_read(archive_path)
@@ -118,6 +133,7 @@ fn preview(inbox_path: Path, archive_path: Path, schedule: Schedule) -> Outcome 
 fn apply(inbox_path: Path, archive_path: Path, schedule: Schedule) -> Outcome {
   deliveries = io.Folder.open_to_edit(inbox_path)
   _inbox_lock = lock(deliveries, shared: false)
+  refuse_archive(deliveries)
   monthly_files = io.Folder.open_or_create(archive_path)
   _archive_lock = lock(monthly_files, shared: false)
   compaction.apply(deliveries, monthly_files, schedule)
@@ -162,6 +178,8 @@ fn main() -> u8 {
     complain(match failure {
       Refusal(:overlapping_folders) =>
         "INBOX and ARCHIVE can't be the same, or one inside the other"
+      Refusal(:inbox_is_archive(ledger)) =>
+        "INBOX looks like an archive, since it has the ledger {ledger}"
       Refusal(:impossible_clock) => "the clock is outside the years 0 to 9999"
       Refusal(:busy) => "another run is using INBOX or ARCHIVE"
       io.Error(e) => e.unquoted()

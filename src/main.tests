@@ -429,11 +429,15 @@ test "so it does if the interrupted run was making the archive" with scenarios {
   })
 }
 
-test "whatever fails, a run with the folders swapped changes no file" with scenarios {
+const most_file_operations = 200
+
+test "whichever call to the disk fails, a run with the folders swapped is refused" with scenarios {
   with_tool(() => {
     close_november_and_deliver_more()
     before = all_files()
-    simulate(() => { _ = run_command("out in --today 2027-01-07 --apply") })
+    calls = each(0..=most_file_operations)
+    scenarios.main_host().edit_disk(disk => { disk.failing_calls = [calls] })
+    expect run_command("out in --today 2027-01-07 --apply").exit_code == 2
     expect all_files() == before
   })
 }
@@ -461,8 +465,6 @@ test "two runs at once act as if one ran after the other" with scenarios {
     check_concurrent(first.arguments, second.arguments, busy: ["another run is using"])
   })
 }
-
-const most_file_operations = 200
 
 // Runs --apply once for each of its file operations, and calls `interfere` just before that one.
 // Returns false if the run was over by then.
