@@ -1,11 +1,7 @@
 # Notes
 
 ## Open questions
-1. **Does a higher revision settle a conflict?** Here it does, though the spec says only that a conflict holds its month open. Two readings that disagree at revision 1 are both superseded by revision 2, and the month can close. Otherwise the only way out would be to delete a delivery by hand.
-2. **Should a delivery that can't be read hold its month open?** Here it doesn't, since its month isn't known. So a month can close on one reading while a conflicting one is in a bad file, and once that's mended only a higher revision settles it. The alternative is to close nothing while any file is bad.
-3. **Whose month does a conflict hold open?** Here, only that meter's. Each meter has its own monthly file, so one roof doesn't hold up the others.
-4. **What does a delivery look like?** The spec gives no format. Here it's a CSV file with the columns `meter,start,revision,wh`, where `wh` is the energy of one half hour and not a running total.
-5. **How long is the waiting period?** Here it's 7 days after the month's last day, unless the operator says otherwise.
+1. **Should a file that might be a ledger, but can't be read, stop the run?** Here it does, with exit code 2, and so does an unreadable `ledgers` or `ledgers/YYYY-MM` in INBOX. Otherwise one disk error could let a run with the folders swapped empty the archive. The alternative is to report it and go on, as for any other file.
 
 ## Rules that must always hold
 1. No reading is lost. An original is removed only when every row in it has been read back from the archive, whatever crashes or arrives meanwhile.
@@ -20,16 +16,22 @@
 10. A run with the folders swapped changes nothing once the archive has a ledger.
 
 ## Other rules
+- A higher revision settles a conflict. Two readings that disagree at revision 1 are both superseded by revision 2, and the month can close.
+- A conflict holds only that meter's month open.
+- A bad or unreadable delivery holds no month open. So a month can close on one reading while a conflicting one is in a bad file, and once that's mended only a higher revision settles it.
+- A delivery is a CSV file with the columns `meter,start,revision,wh`, where `wh` is the energy of one half hour and not a running total.
+- The waiting period is 7 days after the month's last day, unless the operator says otherwise.
+- Names that end in `.clearing` are the command's own, and nothing else may deliver under one.
 - A row is identified by its file's name, its line and its reading. The same file delivered again under the same name adds nothing to the ledger, and under another name its rows are repeats.
 - A delivery with any bad row, no rows or no final line ending is reported and left whole, and none of its rows count. Nor is it among the originals that the report's last line counts.
 - A conflict with a month that has already closed leaves that month's files as they were, and its new deliveries in the inbox.
 - A month is left alone and reported if its monthly file has a reading that its ledger lacks, or if the ledger contradicts itself. A monthly file that's missing or behind is made again when the month next has a row in the inbox.
 - Only months that have a row in the inbox are looked at. A closed month is listed again while one of its originals stays, but a file that wouldn't change isn't rewritten.
 - Hidden files and folders, links and files that aren't `.csv` are ignored. The inbox's folders are never removed.
-- An original is renamed to `NAME.clearing` just before it's removed, with another `.clearing` for as long as that name is taken. One that a crash or a disk error leaves so is still a delivery. Nothing else may deliver under such a name during a run.
+- An original is renamed to `NAME.clearing` just before it's removed, with another `.clearing` for as long as that name is taken. One that a crash or a disk error leaves so is still a delivery.
 - An original whose name has no room for that, as at 247 bytes or more, stays and is reported, in a preview too. Its rows count. That's so even if it may still be uploading.
 - An original that has gained or changed rows during the run stays, and is reported, unless the run had already found that it may still be uploading. One that the system says is open for writing stays, and is reported.
 - The inbox and the archive can't be inside one another. A run that finds either in use by an `--apply` exits with 2 at once, and so does an `--apply` that finds a preview running.
-- If something in INBOX that might be a ledger, or hold one, can't be read, the run exits with 2 and changes nothing. A link is never taken for a ledger or its folder.
+- A link in INBOX is never taken for a ledger or its folder, so it doesn't make INBOX look like an archive.
 - In a file name that isn't UTF-8, such as one in Shift JIS, each bad byte is shown as U+FFFD, and is recorded in the ledger as U+10FE00 plus the byte.
 - The archive's files are for programs, so cells aren't escaped for spreadsheets.
