@@ -49,7 +49,7 @@ A meter's month, in Japan's time, closes once it's over and has every half hour,
 
 A month that has rows in its ledger stays closed. The next `--apply` merges its late rows and corrections, whatever the date and the waiting period. If it's neither complete nor past that period, the report gives the reason "already in the archive". Merging needs the ledger, so leave the archive where it is.
 
-An INBOX that looks like an archive is refused with exit code 2, so swapping the folders changes nothing. That's one with a file `ledgers/YYYY-MM/METER.csv` whose first line is a ledger's header. **An archive's month folder, given alone as INBOX, isn't recognized,** and nor is an archive further down in INBOX. Their monthly files are taken for deliveries, and removed.
+An INBOX that looks like an archive is refused with exit code 2, so swapping the folders changes nothing once the archive has a ledger. That's an INBOX with a file `ledgers/YYYY-MM/METER.csv` whose first line is a ledger's header. **An archive's month folder, given alone as INBOX, isn't recognized,** and nor is an archive further down in INBOX. Their monthly files are taken for deliveries, and removed.
 
 Rows that disagree at a half hour's highest revision hold that meter's month open. To settle it, deliver a higher revision, or take the wrong delivery out of the inbox. If the wrong row is already in a ledger, only a higher revision will do.
 
@@ -57,7 +57,7 @@ Rows that disagree at a half hour's highest revision hold that meter's month ope
 
 If the folders are on a network disk, run the command from one machine only, since its locks may not reach the others.
 
-A preview can't foresee that the disk will refuse a step, as when it's full, that an upload will still be open, or that a disk which ignores case will give the meters `A1` and `a1` one file. `--apply` reports those, and leaves their originals.
+A preview can't foresee that the disk will refuse a step, as when it's full, that an upload will still be open, or that a disk which ignores case will give the meters `A1` and `a1` one file. `--apply` reports those, and leaves their originals. It also judges the 30 minutes afresh, so it may remove a file that an earlier preview left as still uploading.
 
 If a run is interrupted, run it again. It holds the inbox's rows in memory: on a test machine, 750,000 files (500 roofs for a month) took 400 MB, 10 seconds to preview and 100 seconds to apply.
 
@@ -72,8 +72,8 @@ If a run is interrupted, run it again. It holds the inbox's rows in memory: on a
 - A month's count of half hours is the number that have a reading. It's complete exactly when it's over and every one of them has.
 - A month is planned to close exactly when no rows disagree at a half hour's highest revision, and it's complete, is past its waiting period or is planned with rows from its ledger. The period goes by `--wait-days`, and by `--today` or else the clock's date in Japan. No other month is saved.
 - An original is only ever deleted under a name that ends in `.clearing`, and is given such a name only if it was just seen to be free.
-- An original is deleted only if the system has just said that it isn't open for writing, or couldn't say, and its modification time was then seen to be at least 30 minutes from the clock.
-- No delivery is read, and no archive is made, until a search of INBOX for a ledger has finished and found none. The search itself is only tested.
+- An original is deleted only after the system has said that it isn't open for writing, or, where it couldn't say, after its modification time was seen to be at least 30 minutes from the clock.
+- INBOX isn't scanned for deliveries, and no archive is made, until a search of INBOX for a ledger has finished and found none. The search itself is only tested.
 - A preview writes and removes nothing.
 
 **Checked on every run,** with a proof that the check can't be skipped:
@@ -93,4 +93,4 @@ The proofs start from the cells that the CSV reader returns, and from the instan
 - Recovery from kills, power cuts and disk errors, runs at the same time, and deliveries that arrive during a run. The scripts that play a disk like NFS, and a system that can't say whether a file is open, need `strace`, and are skipped without it.
 - That a preview's time doesn't grow with the square of its input.
 
-Generated histories are compared with a simple model, down to each line of the report and each byte of the archive. They have previews, complete months, bad deliveries, files that were taken out or left by a crash, a name that's near the disk's limit, files of several ages, a user who can't be told whether they're open, swapped folders, and three waiting periods. Each `--apply` in them follows a preview. It has to remove exactly the originals that the preview named, and change no other files but the named monthly ones and their ledgers.
+Generated histories are compared with a simple model, down to each line of the report and each byte of the archive. They have previews, complete months, bad deliveries, files that were taken out or left by a crash, a name that's near the disk's limit, files of several ages, a user who can't be told whether they're open, swapped folders, and three waiting periods. Each `--apply` in them with the folders in order follows a preview. It has to remove exactly the originals that the preview named, and change no other files but the named monthly ones and their ledgers.
