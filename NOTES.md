@@ -1,7 +1,7 @@
 # Notes
 
 ## Open questions
-1. **Should a file that might be a ledger, but can't be read, stop the run?** Here it does, with exit code 2, and so does an unreadable `ledgers` or `ledgers/YYYY-MM` in INBOX. Otherwise one disk error could let a run with the folders swapped empty the archive. The alternative is to report it and go on, as for any other file.
+1. **Is a ledger that has a header but no rows damage?** A statement says so, since it has no monthly file to agree with, though a run takes it for a month that hasn't closed. The command never writes one, so rows may have been lost from it. The alternative is to show the meter as silent or not closed.
 
 ## Rules that must always hold
 1. No reading is lost. An original is removed only when every row in it has been read back from the archive, whatever crashes or arrives meanwhile.
@@ -14,6 +14,9 @@
 8. A month's files have only that meter's rows for that month.
 9. Where the system can't say whether a file is open, one that changed in the last 30 minutes is never removed.
 10. A run with the folders swapped changes nothing once the archive has a ledger.
+11. A meter is ready to bill only if its monthly file agrees with its ledger, and no inbox row would change a half hour's watt-hours. A statement's total is exactly those meters' sum.
+12. A correction's two totals differ by exactly the sum of its changes.
+13. A statement changes nothing.
 
 ## Other rules
 - A higher revision settles a conflict. Two readings that disagree at revision 1 are both superseded by revision 2, and the month can close.
@@ -26,12 +29,18 @@
 - A delivery with any bad row, no rows or no final line ending is reported and left whole, and none of its rows count. Nor is it among the originals that the report's last line counts.
 - A conflict with a month that has already closed leaves that month's files as they were, and its new deliveries in the inbox.
 - A month is left alone and reported if its monthly file has a reading that its ledger lacks, or if the ledger contradicts itself. A monthly file that's missing or behind is made again when the month next has a row in the inbox.
-- Only months that have a row in the inbox are looked at. A closed month is listed again while one of its originals stays, but a file that wouldn't change isn't rewritten.
+- A preview or `--apply` looks only at months that have a row in the inbox. A closed month is listed again while one of its originals stays, but a file that wouldn't change isn't rewritten.
 - Hidden files and folders, links and files that aren't `.csv` are ignored. The inbox's folders are never removed.
 - An original is renamed to `NAME.clearing` just before it's removed, with another `.clearing` for as long as that name is taken. One that a crash or a disk error leaves so is still a delivery.
 - An original whose name has no room for that, as at 247 bytes or more, stays and is reported, in a preview too. Its rows count. That's so even if it may still be uploading.
 - An original that has gained or changed rows during the run stays, and is reported, unless the run had already found that it may still be uploading. One that the system says is open for writing stays, and is reported.
 - The inbox and the archive can't be inside one another. A run that finds either in use by an `--apply` exits with 2 at once, and so does an `--apply` that finds a preview running.
+- What might be a ledger in INBOX, but can't be read, stops the run with exit code 2. So does an unreadable `ledgers` or `ledgers/YYYY-MM` there.
 - A link in INBOX is never taken for a ledger or its folder, so it doesn't make INBOX look like an archive.
+- A half hour's first reading in a closed month is a change even if it's 0 Wh. A month that a conflict holds open shows no changes until that's settled.
+- A statement compares a monthly file's readings, with their revisions, and not its bytes. They have to be in order of time, whatever the order of the ledger's rows.
+- A statement goes by the names in a month's folders, so a link or a folder that's named `METER.csv` lists that meter. In the statement's own month it's damage, as is a file that can't be read.
+- A file or a link in place of either month's folder, or of `ledgers`, counts as a folder that can't be listed.
+- Damage or a conflict in another month makes no difference to a statement, but any bad delivery gives it exit code 1.
 - In a file name that isn't UTF-8, such as one in Shift JIS, each bad byte is shown as U+FFFD, and is recorded in the ledger as U+10FE00 plus the byte.
 - The archive's files are for programs, so cells aren't escaped for spreadsheets.
