@@ -34,7 +34,7 @@ That prints:
 | `--apply` | Make the changes. |
 | `--wait-days DAYS` | How long an incomplete month stays open after its last day. It's 7 by default. |
 | `--today YYYY-MM-DD` | Act as on this date in Japan. |
-| `--brief` | Count the originals, and don't list them. |
+| `--brief` | Count the originals, and don't list them. Leave out the `changes` lines. |
 
 It exits with 0 if all is well, even if months are still waiting. 1 means that something needs attention, such as a conflict or a bad file, and that the rest was done. 2 means that it couldn't start.
 
@@ -60,6 +60,16 @@ If the folders are on a network disk, run the command from one machine only, sin
 A preview can't foresee that the disk will refuse a step, as when it's full, that an upload will still be open, or that a disk which ignores case will give the meters `A1` and `a1` one file. `--apply` reports those, and leaves their originals. It also judges the 30 minutes afresh, so it may remove a file that an earlier preview left as still uploading.
 
 If a run is interrupted, run it again. It holds the inbox's rows in memory: on a test machine, 750,000 files (500 roofs for a month) took 400 MB, 10 seconds to preview and 100 seconds to apply.
+
+## Corrections
+
+In a month that has already closed, a **change** is a half hour to which the inbox gives its first reading, or different kept watt-hours from its ledger's. A higher revision with the same watt-hours is no change. Where there are changes, a preview and `--apply` print the month's old and new totals, even if they're equal, and then each change in order of time:
+
+    correction    from 1,205 Wh to 145 Wh
+    changes       2026-11-30T12:00:00+09:00 from 1,200 Wh to 100 Wh
+    changes       2026-11-30T12:30:00+09:00 from no reading to 40 Wh
+
+**An interrupted run may merge a change without reporting it.** So may one that meets a disk error, or whose output is lost. Once a change is in the ledger, no later run takes it for one.
 
 ## How sure it is
 

@@ -108,15 +108,15 @@ fn read_monthly(folder: io.Folder, key: MeterMonth) -> List<Row> {
   readings.parse_rows(name, contents) catch e { fail damaged(folder, name, e.text()) }
 }
 
-// Returns the rows that earlier runs recorded. Their originals may be gone, so this fails if the
-// files show any sign that replacing them would lose something.
-pub fn recorded_rows(folder: io.Folder, key: MeterMonth) -> List<Row> {
-  claim if succeeds { readings.all_belong_to(result, key) }
+// Returns what earlier runs recorded. The originals may be gone, so this fails if the files show
+// any sign that replacing them would lose something.
+pub fn recorded_entries(folder: io.Folder, key: MeterMonth) -> List<Entry> {
+  claim if succeeds { readings.all_belong_to(resolution.rows_in(result), key) }
   claim if succeeds {
     last read_ledger(source, month) returned entries
       and source.name == folder.name
       and month == key
-      and result == entries.map(entry => entry.row)
+      and result == entries
   }
 
   // A monthly file can be replaced without losing a reading, since its ledger has them all.
@@ -125,12 +125,12 @@ pub fn recorded_rows(folder: io.Folder, key: MeterMonth) -> List<Row> {
       and source.name == folder.name
       and month == key
       and every ours in monthly {
-        any row in result { row.reading == ours.reading }
+        any entry in result { entry.row.reading == ours.reading }
       }
   }
 
   entries = read_ledger(folder, key)
-  rows = entries.map(entry => entry.row)
+  rows = resolution.rows_in(entries)
 
   // On a disk that ignores case, this is what keeps the meters A1 and a1 from sharing a file.
   if rows.any(row => row.reading.meter_month() != key) {
@@ -148,7 +148,7 @@ pub fn recorded_rows(folder: io.Folder, key: MeterMonth) -> List<Row> {
     fail damaged(folder, monthly_name(key), "line {row.line}: the ledger doesn't have this reading")
   }
 
-  rows
+  entries
 }
 
 // Replaces a file durably. The old one stays until a draft of the new one has been read back.
@@ -229,7 +229,7 @@ fn save_and_reread(folder: io.Folder, key: MeterMonth, entries: [Entry]) -> Set<
   is_faithful = (ledger.parse(ledger_text) == entries) catch _ { false }
   if not is_faithful { fail damaged(folder, ledger_name(key), unreadable) }
 
-  // The ledger goes first, since `recorded_rows` refuses a monthly file that's ahead of it.
+  // The ledger goes first, since `recorded_entries` refuses a monthly file that's ahead of it.
   kept = resolution.kept_readings(entries)
   save(folder, ledger_name(key), ledger_text)
   save(folder, monthly_name(key), readings.encode(kept))

@@ -25,17 +25,17 @@ fn archive_with(ledger_contents: Str?, monthly_contents: Str?) -> io.Folder {
 }
 
 fn complaint(folder: io.Folder) -> Text {
-  _ = recorded_rows(folder, key) catch e { return "{e}" }
+  _ = recorded_entries(folder, key) catch e { return "{e}" }
   "accepted"
 }
 
 test "a month that was never closed has no rows" {
-  expect recorded_rows(archive_with(none, none), key).is_empty()
+  expect recorded_entries(archive_with(none, none), key).is_empty()
 }
 
 test "the ledger counts, even if the monthly file is behind it or missing" {
   folder = archive_with(ledger_text, each(monthly_text, monthly_text.replace("2,6", "1,5"), none))
-  expect recorded_rows(folder, key).map(row => row.source) == ["1.csv", "2.csv"]
+  expect recorded_entries(folder, key).map(entry => entry.row.source) == ["1.csv", "2.csv"]
 }
 
 test "a monthly file that was edited, or has lost its ledger, is damage" {
@@ -68,7 +68,7 @@ test "a monthly file that's cut off is damage" {
 test "a ledger that can't be read isn't taken for an empty one" {
   folder = archive_with(ledger_text, none)
   Fs.denied = [ledger_path]
-  expect recorded_rows(folder, key) fails io.Error { reason: :denied, .. }
+  expect recorded_entries(folder, key) fails io.Error { reason: :denied, .. }
 }
 
 test "only rows that were read back are accounted for" {

@@ -2,12 +2,13 @@
 import io
 import ./archive
 import ./calendar { Readiness, Schedule }
+import ./correction { Correction }
 import ./inbox { Original }
 import ./plan { Plan, plan_month }
 import ./readings { MeterMonth, Row }
 import ./resolution { Conflict, Totals }
 
-pub type State = closed(Totals) | open | conflicted(List<Conflict>)
+pub type State = closed(Totals, Correction?) | open | conflicted(List<Conflict>)
 pub data Month { half_hours: Size, readiness: Readiness, state: State }
 
 // What a run did, or in a preview would do. A month that failed is among the problems instead.
@@ -22,7 +23,7 @@ pub data Outcome {
 
 // Returns the first of an original's months that didn't close, and so keeps it in the inbox.
 pub fn Outcome.open_month_of(self, original: Original) -> MeterMonth? {
-  original.months.first_where(key => @months.get(key)?.state is not some(:closed(_)))
+  original.months.first_where(key => @months.get(key)?.state is not some(:closed(_, _)))
 }
 
 pub fn Outcome.replaces(self, original: Original) -> Bool {
@@ -37,7 +38,7 @@ pub fn Outcome.needs_attention(self) -> Bool {
 
 fn summarize(plan: Plan) -> Month {
   state: State = match plan.decision {
-    :close(entries) => :closed(resolution.totals(entries))
+    :close(entries, correction) => :closed(resolution.totals(entries), correction)
     :wait => :open
     :hold(conflicts) => :conflicted(conflicts)
   }
@@ -104,7 +105,12 @@ pub fn preview(
   schedule: Schedule,
 ) -> Outcome {
   var outcome = settle_months(deliveries, (key, delivered) => {
-    recorded = if monthly_files is some(folder) { archive.recorded_rows(folder, key) } else { [] }
+    recorded = if monthly_files is some(folder) {
+      archive.recorded_entries(folder, key)
+    } else {
+      []
+    }
+
     summarize(plan_month(key, recorded, delivered, schedule))
   })
 
@@ -115,8 +121,11 @@ pub fn preview(
 pub fn apply(deliveries: io.Folder, monthly_files: io.Folder, schedule: Schedule) -> Outcome {
   var accounted = archive.Accounted.new()
   var outcome = settle_months(deliveries, (key, delivered) => {
-    plan = plan_month(key, archive.recorded_rows(monthly_files, key), delivered, schedule)
-    if plan.decision is :close(entries) { accounted.store(monthly_files, key, entries, delivered) }
+    plan = plan_month(key, archive.recorded_entries(monthly_files, key), delivered, schedule)
+    if plan.decision is :close(entries, _) {
+      accounted.store(monthly_files, key, entries, delivered)
+    }
+
     summarize(plan)
   })
 

@@ -158,7 +158,11 @@ test "so does a history in which a closed month is corrected, on each day" with 
     [
       :deliver(:a, value),
       :apply(:december_1, :zero),
-      :deliver_two(:b, Value { ..value, revision: 2 }, Value { ..value, roof: :west }),
+      :deliver_two(
+        :b,
+        Value { ..value, revision: 2, wh: each(1, 2) },
+        Value { ..value, roof: :west },
+      ),
       :apply(each(Day.all), each(Wait.all)),
     ],
   )

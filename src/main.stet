@@ -69,12 +69,12 @@ claim before plan.plan_month(key, _, delivered, _) {
 
 // A month is saved only as it was just planned, from the rows that the archive had for it.
 claim before archive.save_and_reread(_, key, entries) {
-  last archive.recorded_rows(_, recorded_key) returned recorded
+  last archive.recorded_entries(_, recorded_key) returned recorded
     and recorded_key == key
     and last plan.plan_month(planned_key, earlier, _, _) returned planned
     and planned_key == key
     and earlier == recorded
-    and planned.decision is :close(closing)
+    and planned.decision is :close(closing, _)
     and closing == entries
 }
 
@@ -95,7 +95,7 @@ data Options {
   apply: Bool,          // make the changes, which are otherwise only previewed
   wait_days: Size = 7,  // how long an incomplete month stays open after its last day
   today: time.Date?,    // act as on this date in Japan
-  brief: Bool,          // count the originals, and don't list them
+  brief: Bool,          // don't list the originals or the changes
 }
 
 Options is cli.Cli {

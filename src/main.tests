@@ -166,6 +166,8 @@ test "a month that closed early takes a correction at once, while others wait" w
         kept          1 row, 100 Wh
         repeated      0 rows, 0 Wh
         superseded    1 row, 1,200 Wh
+        correction    from 1,200 Wh to 100 Wh
+        changes       2026-11-30T12:00:00+09:00 from 1,200 Wh to 100 Wh
         replaces      fix.csv
       roof-18 2026-11: open, waiting 6 more days (1 of 1,440 half hours)
       Would close 1 month, remove 1 original and leave 1.
@@ -212,6 +214,8 @@ test "a month that has closed takes a late row even if it isn't over" with scena
         kept          2 rows, 1,205 Wh
         repeated      0 rows, 0 Wh
         superseded    0 rows, 0 Wh
+        correction    from 1,200 Wh to 1,205 Wh
+        changes       2026-11-30T23:30:00+09:00 from no reading to 5 Wh
         leaves        night.csv, until roof-17 2026-12 closes
       roof-17 2026-12: open, the month isn't over (1 of 1,488 half hours)
       Closed 1 month, removed 0 originals and left 1.
@@ -219,6 +223,42 @@ test "a month that has closed takes a late row even if it isn't over" with scena
       """
 
     expect run_command("in out --today 2026-11-30 --apply") == CommandResult { stdout }
+  })
+}
+
+test "a correction is shown even if its totals are equal, but a stale row is none" with scenarios {
+  with_tool(() => {
+    deliver("a.csv", [
+      "roof-17,2026-11-30T12:00:00+09:00,1,100",
+      "roof-17,2026-11-30T12:30:00+09:00,1,200",
+    ])
+
+    deliver("b.csv", ["roof-18,2026-11-30T12:00:00+09:00,2,700"])
+    expect run_command("{compact} --apply").exit_code == 0
+    deliver("swap.csv", [
+      "roof-17,2026-11-30T12:00:00+09:00,2,200",
+      "roof-17,2026-11-30T12:30:00+09:00,2,100",
+    ])
+
+    deliver("stale.csv", ["roof-18,2026-11-30T12:00:00+09:00,1,650"])
+    stdout = """
+      roof-17 2026-11: would close, past its waiting period (2 of 1,440 half hours)
+        monthly file  2026-11/roof-17.csv
+        kept          2 rows, 300 Wh
+        repeated      0 rows, 0 Wh
+        superseded    2 rows, 300 Wh
+        correction    from 300 Wh to 300 Wh
+      roof-18 2026-11: would close, past its waiting period (1 of 1,440 half hours)
+        monthly file  2026-11/roof-18.csv
+        kept          1 row, 700 Wh
+        repeated      0 rows, 0 Wh
+        superseded    1 row, 650 Wh
+      Would close 2 months, remove 2 originals and leave 0.
+      Nothing was changed. To go ahead, add --apply.
+
+      """
+
+    expect run_command("in out --today 2026-12-10 --brief") == CommandResult { stdout }
   })
 }
 

@@ -130,30 +130,32 @@ fn Model.lines_of(self, name: Str, roof: Roof, month: Month) -> List<Line> {
   lines
 }
 
-// A month as a run finds it. `lines` are in order of time, and then of revision.
-data Review { month: Month, roof: Roof, has_closed: Bool, lines: List<Line>, originals: List<Text> }
+// A month as a run finds it. `lines` are in order of time, and then of revision. `recorded` are
+// those of them that its ledger has.
+data Review {
+  month: Month,
+  roof: Roof,
+  recorded: List<Line>,
+  lines: List<Line>,
+  originals: List<Text>,
+}
+
+fn Review.has_closed(self) -> Bool { not @recorded.is_empty() }
+
+fn Model.review(self, month: Month, roof: Roof) -> Review {
+  originals = @inbox_names().filter(name => not @lines_of(name, roof, month).is_empty())
+  recorded = @recorded.get((month, roof)) else []
+  delivered = originals.flat_map(name => @lines_of(name, roof, month))
+  once_each = Set.of(recorded + delivered).keys()
+  lines = once_each.sorted_by(line => (line.reading.start[..], line.reading.revision))
+  Review { month, roof, recorded, lines, originals }
+}
 
 // Returns the months that have a row in the inbox.
 fn Model.reviews(self) -> List<Review> {
-  var reviews = List<Review>()
-  for month in Month.all {
-    for roof in Roof.all {
-      originals = @inbox_names().filter(name => not @lines_of(name, roof, month).is_empty())
-      if originals.is_empty() { continue }
-      delivered = originals.flat_map(name => @lines_of(name, roof, month))
-      once_each = Set.of((@recorded.get((month, roof)) else []) + delivered).keys()
-      lines = once_each.sorted_by(line => (line.reading.start[..], line.reading.revision))
-      reviews.push(Review {
-        month,
-        roof,
-        has_closed: @recorded.has((month, roof)),
-        lines,
-        originals,
-      })
-    }
-  }
-
-  reviews
+  Month.all
+    .flat_map(month => Roof.all.map(roof => @review(month, roof)))
+    .filter(review => not review.originals.is_empty())
 }
 
 // Pairs each line with the one that counts for its half hour.
@@ -190,7 +192,7 @@ fn Review.is_due(self, day: Day, wait: Wait) -> Bool {
 }
 
 fn Review.closes(self, day: Day, wait: Wait) -> Bool {
-  not @is_held() and (@has_closed or @is_due(day, wait))
+  not @is_held() and (@has_closed() or @is_due(day, wait))
 }
 
 // Returns the originals whose months all close, but whose names are too long to set aside.
@@ -249,10 +251,37 @@ fn Review.standing(self, day: Day, wait: Wait) -> Text {
     }
   }
 
-  if @has_closed { return "would close, already in the archive" }
+  if @has_closed() { return "would close, already in the archive" }
   if day.number <= @month.last_day { return "open, the month isn't over" }
   closing_day = @month.last_day + wait.days + 1
   "open, waiting {(closing_day - day.number).with_noun("more day")}"
+}
+
+fn kept(lines: [Line]) -> List<Reading> {
+  with_winners(lines).filter(((line, winner)) => line == winner).map(((line, _)) => line.reading)
+}
+
+fn total(lines: [Line]) -> Text { "{kept(lines).sum(reading => reading.wh).with_commas()} Wh" }
+
+// The lines about a closed month's changes, if it has any.
+fn Review.correction(self) -> List<Text> {
+  if not @has_closed() { return [] }
+  earlier = kept(@recorded)
+  var changes = List<Text>()
+  for reading in kept(@lines) {
+    from = earlier.first_where(other => other.start == reading.start).map(other => "{other.wh} Wh")
+      else "no reading"
+    to = "{reading.wh} Wh"
+    if from != to {
+      changes.push("  changes       {reading.start} from {from} to {to}")
+    }
+  }
+
+  if not changes.is_empty() {
+    changes.insert(0, "  correction    from {total(@recorded)} to {total(@lines)}")
+  }
+
+  changes
 }
 
 // The lines that a month has in a preview, apart from its originals.
@@ -275,7 +304,7 @@ fn Review.description(self, day: Day, wait: Wait) -> List<Text> {
     lines.push("  {name.pad_end(14)}{rows.size.with_noun("row")}, {wh.with_commas()} Wh")
   }
 
-  lines
+  lines + @correction()
 }
 
 // Returns the lines that a preview should print.

@@ -13,14 +13,15 @@ fn row_at(source: Str, position: Int, revision: Count, wh: Count) -> Row {
 
 fn plan_on(december_day: Int, recorded: [Row], delivered: [Row]) -> Plan {
   today = Date { year: 2026, month: 12, day: 1 }.with_day(december_day)
-  plan_month(MeterMonth { month: november, meter: "a" }, recorded, delivered, Schedule {
+  ledger = resolution.resolve(recorded) catch _ { panic("a ledger has no conflicts") }
+  plan_month(MeterMonth { month: november, meter: "a" }, ledger, delivered, Schedule {
     today,
     wait_days: 7,
   })
 }
 
 fn fates(plan: Plan) -> List<Text> {
-  :close(entries) = plan.decision else panic("the month should close")
+  :close(entries, _) = plan.decision else panic("the month should close")
   entries.map(entry => "{entry.row.source} {entry.fate.name}")
 }
 
@@ -28,11 +29,11 @@ test "a month is complete only with every half hour, and repeats don't fill a ga
   var rows = List.filled_by(1439, at => row_at("a", at, 1, 10))
   rows.push(row_at("b", 0, 1, 10))
   expect plan_on(1, [], rows) == Plan { half_hours: 1439, readiness: :waiting(7), decision: :wait }
-  expect plan_on(8, [], rows).decision is :close(_)
+  expect plan_on(8, [], rows).decision is :close(_, _)
 
   rows.push(row_at("c", 1439, 1, 10))
   expect plan_on(1, [], rows)
-    is Plan { half_hours: 1440, readiness: :complete, decision: :close(_) }
+    is Plan { half_hours: 1440, readiness: :complete, decision: :close(_, _) }
 }
 
 test "a conflict holds a month open long past its waiting period" {
@@ -54,4 +55,28 @@ test "late rows join the recorded ones, in order of time" {
 test "a half hour's rows are in order of revision, whichever was recorded first" {
   expect fates(plan_on(8, [row_at("x", 0, 2, 10)], [row_at("a", 0, 1, 9)]))
     == ["a superseded", "x kept"]
+}
+
+fn correction_of(recorded: [Row], delivered: [Row]) -> Correction? {
+  :close(_, found) = plan_on(8, recorded, delivered).decision else panic("the month should close")
+  found
+}
+
+test "a repeat, a stale row and a higher revision with the same watt-hours change nothing" {
+  delivered = each(row_at("a", 0, 2, 10), row_at("a", 0, 1, 9), row_at("a", 0, 3, 10))
+  expect correction_of([row_at("x", 0, 2, 10)], [delivered]) is none
+}
+
+test "nor does a correction that's taken back before it's merged" {
+  delivered = [row_at("a", 0, 2, 99), row_at("b", 0, 3, 10)]
+  expect correction_of([row_at("x", 0, 1, 10)], delivered) is none
+}
+
+test "changes are from the kept readings, and in order of time whatever the rows' order" {
+  recorded = [row_at("x", 2, 2, 20), row_at("y", 2, 1, 7), row_at("z", 1, 1, 10)]
+  delivered = [row_at("a", 2, 3, 7), row_at("b", 0, 1, 0)]
+  found = correction_of(recorded, delivered) else panic("there are changes")
+  expect found.from == 30 and found.to == 17
+  expect found.changes.map(change => (change.start.index, change.from else -1, change.to))
+    == [(0, -1, 0), (2, 20, 7)]
 }

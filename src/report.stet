@@ -4,11 +4,12 @@ import printf
 import ./archive
 import ./calendar { Readiness }
 import ./compaction { Month, Outcome }
+import ./correction { Change, Correction }
 import ./inbox { Original }
 import ./readings { MeterMonth, Row }
 import ./resolution { Conflict, Tally }
 
-// With `is_brief`, the originals are only counted.
+// With `is_brief`, the originals are only counted, and a correction has only its totals.
 pub data Style { is_preview: Bool, is_brief: Bool }
 
 // File names come from the roofs, so they mustn't be able to start a line or steer a terminal.
@@ -27,7 +28,7 @@ fn readiness_text(readiness: Readiness) -> Text {
 fn heading(key: MeterMonth, month: Month, style: Style) -> Text {
   closed = if style.is_preview { "would close" } else { "closed" }
   verdict = match month.state {
-    :closed(_) => "{closed}, {readiness_text(month.readiness)}"
+    :closed(_, _) => "{closed}, {readiness_text(month.readiness)}"
     :open => "open, {readiness_text(month.readiness)}"
     :conflicted(conflicts) => "held open by {conflicts.size.with_noun("conflict")}"
   }
@@ -36,9 +37,9 @@ fn heading(key: MeterMonth, month: Month, style: Style) -> Text {
   "{key.meter} {key.month}: {verdict} ({month.half_hours.with_commas()} of {expected} half hours)"
 }
 
-fn tally_text(tally: Tally) -> Text {
-  "{tally.rows.with_noun("row")}, {tally.wh.text().with_commas()} Wh"
-}
+fn wh_text(wh: i128) -> Text { "{wh.text().with_commas()} Wh" }
+
+fn tally_text(tally: Tally) -> Text { "{tally.rows.with_noun("row")}, {wh_text(tally.wh)}" }
 
 fn row_text(row: Row) -> Text {
   "{row.reading.wh.with_commas()} Wh in {row.source} line {row.line}"
@@ -48,6 +49,22 @@ fn conflict_text(conflict: Conflict) -> Text {
   reading = conflict.first.reading
   "{reading.start.text()} revision {reading.revision}: "
     + "{row_text(conflict.first)}, but {row_text(conflict.second)}"
+}
+
+fn change_text(change: Change) -> Text {
+  from = change.from.map(wh => wh_text(wh)) else "no reading"
+  "changes       {change.start.text()} from {from} to {wh_text(change.to)}"
+}
+
+fn correction_texts(correction: Correction, is_brief: Bool) -> List<Text> {
+  var texts: List<Text> = [
+    "correction    from {wh_text(correction.from)} to {wh_text(correction.to)}",
+  ]
+  if not is_brief {
+    texts.append(correction.changes.map(change => change_text(change)))
+  }
+
+  texts
 }
 
 fn original_text(outcome: Outcome, original: Original) -> Text {
@@ -62,14 +79,14 @@ fn original_text(outcome: Outcome, original: Original) -> Text {
   }
 }
 
-fn details(key: MeterMonth, month: Month) -> List<Text> {
+fn details(key: MeterMonth, month: Month, style: Style) -> List<Text> {
   match month.state {
-    :closed(totals) => [
+    :closed(totals, correction) => [
       "monthly file  {archive.monthly_name(key)}",
       "kept          {tally_text(totals.kept)}",
       "repeated      {tally_text(totals.repeated)}",
       "superseded    {tally_text(totals.superseded)}",
-    ]
+    ] + (correction.map(found => correction_texts(found, style.is_brief)) else [])
     :open => []
     :conflicted(conflicts) => conflicts.map(conflict => conflict_text(conflict))
   }
@@ -88,7 +105,7 @@ fn original_texts(outcome: Outcome) -> Map<MeterMonth, List<Text>> {
 }
 
 fn summary(outcome: Outcome, style: Style) -> List<Text> {
-  closed = outcome.months.count((_, month) => month.state is :closed(_))
+  closed = outcome.months.count((_, month) => month.state is :closed(_, _))
   replaced = outcome.originals.count(original => outcome.replaces(original))
   staying = (outcome.originals.size - replaced).with_commas()
   var lines = List<Text>()
@@ -111,8 +128,8 @@ pub fn write(outcome: Outcome, style: Style, add: fn([u8]) fails io.Error) {
   originals = original_texts(outcome)
   for key, month in outcome.months {
     add(line(heading(key, month, style)))
-    for text in details(key, month) { add(line("  {text}")) }
-    if style.is_brief or month.state is not :closed(_) { continue }
+    for text in details(key, month, style) { add(line("  {text}")) }
+    if style.is_brief or month.state is not :closed(_, _) { continue }
     for text in originals[key] { add(line("  {text}")) }
   }
 

@@ -131,6 +131,8 @@ pub fn resolve(rows: [Row]) -> List<Entry> {
   entries
 }
 
+pub fn rows_in(entries: [Entry]) -> List<Row> { entries.map(entry => entry.row) }
+
 // What the monthly file holds.
 pub fn kept_readings(entries: [Entry]) -> List<Reading> {
   claim every entry in entries {
