@@ -51,6 +51,14 @@ pub fn HalfHour.month(self) -> YearMonth { @day.year_month() }
 
 pub fn half_hours_in(month: YearMonth) -> Int { month.last_day().day * half_hours_per_day }
 
+// `at` counts a month's half hours from 0.
+pub fn half_hour_at(month: YearMonth, at: Size) -> HalfHour {
+  require at < half_hours_in(month)
+
+  day = month.first_day().with_day(at / half_hours_per_day + 1)
+  HalfHour { day, index: at % half_hours_per_day }
+}
+
 // Whether a month may close, conflicts aside. `archived` is one that may only because it has
 // before.
 pub type Readiness = complete | waited_out | archived | not_over | waiting(days_left: Int)

@@ -1,5 +1,5 @@
-// Counts how many of a month's half hours have a reading.
-import time { YearMonth }
+// Finds which of a month's half hours have a reading.
+import time { Date, YearMonth }
 import ./calendar { HalfHour }
 import ./readings { MeterMonth, Row, all_belong_to }
 
@@ -50,4 +50,29 @@ proof fn count_positions(starts: [HalfHour], end: Int) {
       at => any start in earlier { position(start) == at },
     )
   }
+}
+
+// A longest run of half hours that have no reading.
+pub data Gap { first: HalfHour, last: HalfHour, half_hours: Size }
+
+// Returns a month's gaps in order of time. Only the days before `today` count.
+pub fn gaps(key: MeterMonth, rows: [Row], today: Date) -> List<Gap> {
+  starts = Set.of(rows.map(row => row.reading.start))
+  var found = List<Gap>(), is_in_gap = false
+  for at in 0..calendar.half_hours_in(key.month) {
+    start = calendar.half_hour_at(key.month, at)
+    if start.day >= today { break }
+    if starts.has(start) {
+      is_in_gap = false
+    } else if is_in_gap {
+      edit gap = found[found.size - 1]
+      gap.last = start
+      gap.half_hours += 1
+    } else {
+      found.push(Gap { first: start, last: start, half_hours: 1 })
+      is_in_gap = true
+    }
+  }
+
+  found
 }
