@@ -2,7 +2,7 @@
 import io
 import time { YearMonth }
 import ./ledger
-import ./readings { Malformed, Meter, MeterMonth, Row, belongs_to }
+import ./readings { Malformed, Meter, MeterMonth, Reading, Row, belongs_to }
 import ./resolution { Entry }
 
 // A file that isn't as this program writes it.
@@ -62,6 +62,17 @@ pub fn find_ledger(folder: io.Folder) -> Text? {
   none
 }
 
+// Returns the meters that have a monthly file or a ledger for this month, going by the names alone.
+pub fn meters_in(folder: io.Folder, month: YearMonth) -> Set<Meter> {
+  var meters = Set<Meter>()
+  for parent in ["{month}", "{ledgers_folder}/{month}"] {
+    names = folder.list_names(parent) catch io.Error { reason: :missing, .. } { continue }
+    meters.extend(names.filter_map(name => parse_monthly_name("{month}/{name}")?.meter))
+  }
+
+  meters
+}
+
 fn read_if_present(folder: io.Folder, name: Str) -> List<u8>? {
   claim before io.Folder.read(source, path, _) { source.name == folder.name and path == name }
   claim if succeeds {
@@ -108,15 +119,21 @@ fn read_monthly(folder: io.Folder, key: MeterMonth) -> List<Row> {
   readings.parse_rows(name, contents) catch e { fail damaged(folder, name, e.text()) }
 }
 
+// A month's ledger and monthly file. One that's missing is empty.
+pub data Recorded { entries: List<Entry>, monthly: List<Reading> }
+
 // Returns what earlier runs recorded. The originals may be gone, so this fails if the files show
 // any sign that replacing them would lose something.
-pub fn recorded_entries(folder: io.Folder, key: MeterMonth) -> List<Entry> {
-  claim if succeeds { readings.all_belong_to(resolution.rows_in(result), key) }
+pub fn read_month(folder: io.Folder, key: MeterMonth) -> Recorded {
+  claim if succeeds {
+    readings.all_belong_to(resolution.rows_in(result.entries), key)
+  }
+
   claim if succeeds {
     last read_ledger(source, month) returned entries
       and source.name == folder.name
       and month == key
-      and result == entries
+      and result.entries == entries
   }
 
   // A monthly file can be replaced without losing a reading, since its ledger has them all.
@@ -124,8 +141,9 @@ pub fn recorded_entries(folder: io.Folder, key: MeterMonth) -> List<Entry> {
     last read_monthly(source, month) returned monthly
       and source.name == folder.name
       and month == key
+      and result.monthly == monthly.map(row => row.reading)
       and every ours in monthly {
-        any entry in result { entry.row.reading == ours.reading }
+        any entry in result.entries { entry.row.reading == ours.reading }
       }
   }
 
@@ -144,11 +162,28 @@ pub fn recorded_entries(folder: io.Folder, key: MeterMonth) -> List<Entry> {
 
   // The monthly file may be behind its ledger, after a crash, but never ahead of it.
   recorded = Set.of(rows.map(row => row.reading))
-  if read_monthly(folder, key).first_where(row => not recorded.has(row.reading)) is some(row) {
+  monthly = read_monthly(folder, key)
+  if monthly.first_where(row => not recorded.has(row.reading)) is some(row) {
     fail damaged(folder, monthly_name(key), "line {row.line}: the ledger doesn't have this reading")
   }
 
-  entries
+  Recorded { entries, monthly: monthly.map(row => row.reading) }
+}
+
+// The bills come from the monthly file, so this also fails if a ledger is there and that file is
+// missing or behind it, which a run would mend.
+pub fn read_month_for_billing(folder: io.Folder, key: MeterMonth) -> Recorded {
+  recorded = read_month(folder, key)
+  if recorded.monthly.is_empty() and folder.exists(ledger_name(key)) {
+    fail damaged(folder, monthly_name(key), "it's missing, though the month has a ledger")
+  }
+
+  kept = resolution.kept_readings(recorded.entries).sorted_by(reading => reading.start)
+  if recorded.monthly != kept {
+    fail damaged(folder, monthly_name(key), "it doesn't have just the kept readings, in order")
+  }
+
+  recorded
 }
 
 // Replaces a file durably. The old one stays until a draft of the new one has been read back.
@@ -229,7 +264,7 @@ fn save_and_reread(folder: io.Folder, key: MeterMonth, entries: [Entry]) -> Set<
   is_faithful = (ledger.parse(ledger_text) == entries) catch _ { false }
   if not is_faithful { fail damaged(folder, ledger_name(key), unreadable) }
 
-  // The ledger goes first, since `recorded_entries` refuses a monthly file that's ahead of it.
+  // The ledger goes first, since `read_month` refuses a monthly file that's ahead of it.
   kept = resolution.kept_readings(entries)
   save(folder, ledger_name(key), ledger_text)
   save(folder, monthly_name(key), readings.encode(kept))

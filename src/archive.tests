@@ -25,17 +25,17 @@ fn archive_with(ledger_contents: Str?, monthly_contents: Str?) -> io.Folder {
 }
 
 fn complaint(folder: io.Folder) -> Text {
-  _ = recorded_entries(folder, key) catch e { return "{e}" }
+  _ = read_month(folder, key) catch e { return "{e}" }
   "accepted"
 }
 
 test "a month that was never closed has no rows" {
-  expect recorded_entries(archive_with(none, none), key).is_empty()
+  expect read_month(archive_with(none, none), key) == Recorded { entries: [], monthly: [] }
 }
 
 test "the ledger counts, even if the monthly file is behind it or missing" {
   folder = archive_with(ledger_text, each(monthly_text, monthly_text.replace("2,6", "1,5"), none))
-  expect recorded_entries(folder, key).map(entry => entry.row.source) == ["1.csv", "2.csv"]
+  expect read_month(folder, key).entries.map(entry => entry.row.source) == ["1.csv", "2.csv"]
 }
 
 test "a monthly file that was edited, or has lost its ledger, is damage" {
@@ -68,7 +68,7 @@ test "a monthly file that's cut off is damage" {
 test "a ledger that can't be read isn't taken for an empty one" {
   folder = archive_with(ledger_text, none)
   Fs.denied = [ledger_path]
-  expect recorded_entries(folder, key) fails io.Error { reason: :denied, .. }
+  expect read_month(folder, key) fails io.Error { reason: :denied, .. }
 }
 
 test "only rows that were read back are accounted for" {
@@ -182,4 +182,70 @@ test "what can't be read might be a ledger, and doesn't hide another" {
 
   Fs.write_file("archive/ledgers/2026-12/a.csv", ledger_text)
   expect find_ledger(folder) == "ledgers/2026-12/a.csv"
+}
+
+test "a month's meters are those with either file, and other names are ignored" {
+  expect meters_in(archive_with(none, none), key.month).is_empty()
+
+  for name in ["a.csv", "b.csv", "notes.txt", ".c.csv.draft", "d.CSV", "e f.csv", "old/g.csv"] {
+    Fs.write_file("archive/2026-11/{name}", "")
+  }
+
+  for name in ["2026-11/a.csv", "2026-11/h.csv", "2026-11/notes.txt", "2026-12/i.csv"] {
+    Fs.write_file("archive/ledgers/{name}", "")
+  }
+
+  expect meters_in(archive_with(none, none), key.month).keys() == ["a", "b", "h"]
+}
+
+test "a folder that can't be listed isn't taken for an empty one" {
+  folder = archive_with(ledger_text, monthly_text)
+  path: Path = each("archive/2026-11", "archive/ledgers", "archive/ledgers/2026-11")
+  match each("denied", "file", "link") {
+    "denied" => file_details.chmod(path, 0)
+    "file" => {
+      io.remove_tree(path)
+      io.save(path, "")
+    }
+    else => {
+      io.rename(path, "elsewhere")
+      file_details.make_symlink("/here/elsewhere", path)
+    }
+  }
+
+  expect meters_in(folder, key.month) fails io.Error { .. }
+}
+
+const later_row = "a,2026-11-01T00:30:00+09:00,1,7"
+const longer_ledger = "{ledger_text}{later_row},kept,3.csv,2\n"
+
+fn billing_complaint(folder: io.Folder) -> Text {
+  _ = read_month_for_billing(folder, key) catch e { return "{e}" }
+  "accepted"
+}
+
+test "a monthly file can be billed from if it has the kept readings, however they're written" {
+  text = "{monthly_text}{later_row}\n"
+  monthly =
+    each(text, text.replace("\n", "\r\n"), text.replace("11-01T00:30:00+09:00", "10-31T15:30:00Z"))
+  unsorted = ledger_text.replace("line\n", "line\n{later_row},kept,3.csv,2\n")
+  expect billing_complaint(archive_with(each(longer_ledger, unsorted), monthly)) == "accepted"
+}
+
+test "but not if it's behind its ledger, repeats a reading or is out of order" {
+  monthly = each(
+    monthly_text,
+    "{monthly_text.replace("2,6", "1,5")}{later_row}\n",
+    "{monthly_text}{later_row}\n{later_row}\n",
+    monthly_text.replace("wh\n", "wh\n{later_row}\n"),
+  )
+
+  expect billing_complaint(archive_with(longer_ledger, monthly))
+    == "{monthly_path}: it doesn't have just the kept readings, in order"
+}
+
+test "nor if it's missing, even when its ledger has no rows" {
+  expect billing_complaint(archive_with(none, none)) == "accepted"
+  expect billing_complaint(archive_with(each(ledger_text, "{ledger_header}\n"), none))
+    == "{monthly_path}: it's missing, though the month has a ledger"
 }

@@ -106,7 +106,7 @@ pub fn preview(
 ) -> Outcome {
   var outcome = settle_months(deliveries, (key, delivered) => {
     recorded = if monthly_files is some(folder) {
-      archive.recorded_entries(folder, key)
+      archive.read_month(folder, key).entries
     } else {
       []
     }
@@ -121,7 +121,7 @@ pub fn preview(
 pub fn apply(deliveries: io.Folder, monthly_files: io.Folder, schedule: Schedule) -> Outcome {
   var accounted = archive.Accounted.new()
   var outcome = settle_months(deliveries, (key, delivered) => {
-    plan = plan_month(key, archive.recorded_entries(monthly_files, key), delivered, schedule)
+    plan = plan_month(key, archive.read_month(monthly_files, key).entries, delivered, schedule)
     if plan.decision is :close(entries, _) {
       accounted.store(monthly_files, key, entries, delivered)
     }

@@ -69,11 +69,11 @@ claim before plan.plan_month(key, _, delivered, _) {
 
 // A month is saved only as it was just planned, from the rows that the archive had for it.
 claim before archive.save_and_reread(_, key, entries) {
-  last archive.recorded_entries(_, recorded_key) returned recorded
+  last archive.read_month(_, recorded_key) returned recorded
     and recorded_key == key
     and last plan.plan_month(planned_key, earlier, _, _) returned planned
     and planned_key == key
-    and earlier == recorded
+    and earlier == recorded.entries
     and planned.decision is :close(closing, _)
     and closing == entries
 }
