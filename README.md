@@ -32,9 +32,10 @@ That prints:
 | Option | Meaning |
 |-|-|
 | `--apply` | Make the changes. |
+| `--statement YYYY-MM` | Say what that month can be billed for, in place of the report. |
 | `--wait-days DAYS` | How long an incomplete month stays open after its last day. It's 7 by default. |
 | `--today YYYY-MM-DD` | Act as on this date in Japan. |
-| `--brief` | Count the originals, and don't list them. Leave out the `changes` lines. |
+| `--brief` | Count the originals, and don't list them. Leave out the `changes` and `missing` lines. |
 
 It exits with 0 if all is well, even if months are still waiting. 1 means that something needs attention, such as a conflict or a bad file, and that the rest was done. 2 means that it couldn't start.
 
@@ -70,6 +71,30 @@ In a month that has already closed, a **change** is a half hour to which the inb
     changes       2026-11-30T12:30:00+09:00 from no reading to 40 Wh
 
 **An interrupted run may merge a change without reporting it.** So may one that meets a disk error, or whose output is lost. Once a change is in the ledger, no later run takes it for one.
+
+## The statement
+
+`meter-compact INBOX ARCHIVE --statement YYYY-MM` changes nothing. It lists every meter that has a monthly file, a ledger or an inbox row for that month or the month before, and counts the half hours that have a reading in the ledger or the inbox. For the files under "Try it", after an `--apply`:
+
+    roof-17 2026-11: ready to bill, 1,200 Wh (2 of 1,440 half hours)
+      missing       2026-11-01T00:00:00+09:00 to 2026-11-30T11:30:00+09:00 (1,416 half hours)
+      missing       2026-11-30T12:30:00+09:00 to 2026-11-30T23:00:00+09:00 (22 half hours)
+    Ready to bill: 1 meter, 1,200 Wh. Not ready: 0 meters.
+
+A meter's state is the first of these that applies, and only the last is ready:
+
+| State | Meaning |
+|-|-|
+| `damaged` | A run would refuse its files, or it has a ledger but no monthly file with exactly the kept readings, in order. An error names the file. |
+| `held open by 1 conflict` | The conflicts follow, as in the report. |
+| `silent` | It has no rows. |
+| `not closed, 700 Wh so far` | It has no ledger. That's what would be kept. |
+| `correction waiting` | It has changes, which follow. The next `--apply` merges them. |
+| `ready to bill, 1,205 Wh` | That's its monthly file's total. |
+
+Each `missing` line is a longest run of half hours with no reading, given by its first and last starts. Only days before today in Japan count. Gaps don't hold a meter back. **Nor does a bad delivery,** though it may have a correction in it, so look at the errors before you bill.
+
+A statement reads, locks and refuses folders as a preview does, and takes a missing ARCHIVE for an empty one. `--wait-days` makes no difference to it. It exits with 1 for damage, a conflict or a bad delivery. It exits with 2, and prints no statement, if the month is malformed, if `--apply` is also given, or if an archive folder for either month is there but can't be listed.
 
 ## How sure it is
 

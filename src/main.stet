@@ -1,4 +1,4 @@
-// meter-compact INBOX ARCHIVE [--apply]
+// meter-compact INBOX ARCHIVE [--apply | --statement YYYY-MM]
 //
 // Exits with 1 if something needs a person's attention, and with 2 if it couldn't start.
 import cli
@@ -11,6 +11,7 @@ import ./compaction { Outcome }
 import ./inbox
 import ./plan
 import ./report
+import ./statement { Statement }
 
 // Files change only where a month is saved or an original is cleared, each under its own claims.
 claim never uses files except [
@@ -92,22 +93,26 @@ const program_name = "meter-compact"
 data Options {
   inbox: cli.File,
   archive: cli.File,
-  apply: Bool,          // make the changes, which are otherwise only previewed
-  wait_days: Size = 7,  // how long an incomplete month stays open after its last day
-  today: time.Date?,    // act as on this date in Japan
-  brief: Bool,          // don't list the originals or the changes
-}
+  apply: Bool,                 // make the changes, which are otherwise only previewed
+  statement: time.YearMonth?,  // only say what this month can be billed for
+  wait_days: Size = 7,         // how long an incomplete month stays open after its last day
+  today: time.Date?,           // act as on this date in Japan
+  brief: Bool,                 // don't list the originals, the changes or the gaps
+} where not apply or statement is none, "--statement can't be used with --apply"
 
 Options is cli.Cli {
   inbox as "INBOX",
   archive as "ARCHIVE",
+  statement as "--statement YYYY-MM",
   wait_days as "--wait-days DAYS",
   today as "--today YYYY-MM-DD"
 }
 
 type Refusal = overlapping_folders | inbox_is_archive(ledger: Text) | impossible_clock | busy
 
-// Previews can share a folder with each other, but not with a run that changes it.
+type Findings = outcome(Outcome) | statement(Statement)
+
+// Previews and statements can share a folder with each other, but not with a run that changes it.
 fn lock(folder: io.Folder, shared: Bool) -> io.Lock {
   folder.lock(0s, shared) catch io.Error { reason: :busy, .. } { fail Refusal.busy }
 }
@@ -119,15 +124,20 @@ fn refuse_archive(deliveries: io.Folder) {
   }
 }
 
-fn preview(inbox_path: Path, archive_path: Path, schedule: Schedule) -> Outcome {
+// Calls `look` with the inbox, and with the archive if there is one yet.
+fn read_folders(
+  inbox_path: Path,
+  archive_path: Path,
+  look: fn(io.Folder, read io.Folder?) -> Findings fails io.Error,
+) -> Findings {
   deliveries = io.Folder.open_to_read(inbox_path)
   _inbox_lock = lock(deliveries, shared: true)
   refuse_archive(deliveries)
-  if not io.exists(archive_path) { return compaction.preview(deliveries, none, schedule) }
+  if not io.exists(archive_path) { return look(deliveries, none) }
 
   monthly_files = io.Folder.open_to_read(archive_path)
   _archive_lock = lock(monthly_files, shared: true)
-  compaction.preview(deliveries, monthly_files, schedule)
+  look(deliveries, monthly_files)
 }
 
 fn apply(inbox_path: Path, archive_path: Path, schedule: Schedule) -> Outcome {
@@ -139,8 +149,8 @@ fn apply(inbox_path: Path, archive_path: Path, schedule: Schedule) -> Outcome {
   compaction.apply(deliveries, monthly_files, schedule)
 }
 
-fn run(options: Options) -> Outcome {
-  claim if not options.apply { apply never called }
+fn run(options: Options) -> Findings {
+  claim if not options.apply or options.statement is not none { apply never called }
 
   // Every month is judged by the operator's waiting period and date, or else by the clock.
   claim before plan.plan_month(_, _, _, schedule) {
@@ -161,11 +171,11 @@ fn run(options: Options) -> Outcome {
 
   today = options.today else calendar.today(Clock.now()) else fail Refusal.impossible_clock
   schedule = Schedule { today, wait_days: options.wait_days }
-  if options.apply {
-    apply(inbox_path, archive_path, schedule)
-  } else {
-    preview(inbox_path, archive_path, schedule)
-  }
+  if options.apply { return :outcome(apply(inbox_path, archive_path, schedule)) }
+  read_folders(inbox_path, archive_path, (deliveries, monthly_files) => match options.statement {
+    some(month) => :statement(statement.prepare(deliveries, monthly_files, month, today))
+    none => :outcome(compaction.preview(deliveries, monthly_files, schedule))
+  })
 }
 
 fn complain(message: Str) {
@@ -174,7 +184,7 @@ fn complain(message: Str) {
 
 fn main() -> u8 {
   options = cli.read<Options>(program_name) catch e { return cli.report(e) }
-  outcome = run(options) catch failure {
+  findings = run(options) catch failure {
     complain(match failure {
       Refusal(:overlapping_folders) =>
         "INBOX and ARCHIVE can't be the same, or one inside the other"
@@ -188,12 +198,20 @@ fn main() -> u8 {
     return 2
   }
 
-  for problem in outcome.problems { complain(problem) }
+  (problems, needs_attention) = match findings {
+    :outcome(outcome) => (outcome.problems, outcome.needs_attention())
+    :statement(found) => (found.problems, found.needs_attention())
+  }
+
+  for problem in problems { complain(problem) }
   style = report.Style { is_preview: not options.apply, is_brief: options.brief }
-  io.with_stdout(add => report.write(outcome, style, add)) catch e {
+  io.with_stdout(add => match findings {
+    :outcome(outcome) => report.write(outcome, style, add)
+    :statement(found) => report.write_statement(found, options.brief, add)
+  }) catch e {
     complain("the report is incomplete: {e.unquoted()}")
     return 1
   }
 
-  if outcome.needs_attention() { 1 } else { 0 }
+  if needs_attention { 1 } else { 0 }
 }

@@ -13,7 +13,7 @@ pub data Plan { half_hours: Size, readiness: Readiness, decision: Decision }
 // An original can outlast a run, as one that crosses into an open month does, so a row that's
 // recorded may be delivered again. It's still one row. The recorded rows come first within a
 // revision, so a later copy never takes the place of the row that was kept.
-fn merge(recorded: [Row], delivered: [Row]) -> List<Row> {
+pub fn merge(recorded: [Row], delivered: [Row]) -> List<Row> {
   claim every row in recorded { result.has(row) }
   claim every row in delivered { result.has(row) }
   claim every row in result { recorded.has(row) or delivered.has(row) }

@@ -1,13 +1,15 @@
-// Puts a run's outcome into words.
+// Puts a run's outcome, or a statement, into words.
 import io
 import printf
 import ./archive
 import ./calendar { Readiness }
 import ./compaction { Month, Outcome }
 import ./correction { Change, Correction }
+import ./coverage { Gap }
 import ./inbox { Original }
 import ./readings { MeterMonth, Row }
 import ./resolution { Conflict, Tally }
+import ./statement { Review, Statement }
 
 // With `is_brief`, the originals are only counted, and a correction has only its totals.
 pub data Style { is_preview: Bool, is_brief: Bool }
@@ -25,16 +27,23 @@ fn readiness_text(readiness: Readiness) -> Text {
   }
 }
 
+fn held_text(conflicts: [Conflict]) -> Text {
+  "held open by {conflicts.size.with_noun("conflict")}"
+}
+
+fn coverage_text(key: MeterMonth, half_hours: Int) -> Text {
+  "{half_hours.with_commas()} of {calendar.half_hours_in(key.month).with_commas()} half hours"
+}
+
 fn heading(key: MeterMonth, month: Month, style: Style) -> Text {
   closed = if style.is_preview { "would close" } else { "closed" }
   verdict = match month.state {
     :closed(_, _) => "{closed}, {readiness_text(month.readiness)}"
     :open => "open, {readiness_text(month.readiness)}"
-    :conflicted(conflicts) => "held open by {conflicts.size.with_noun("conflict")}"
+    :conflicted(conflicts) => held_text(conflicts)
   }
 
-  expected = calendar.half_hours_in(key.month).with_commas()
-  "{key.meter} {key.month}: {verdict} ({month.half_hours.with_commas()} of {expected} half hours)"
+  "{key.meter} {key.month}: {verdict} ({coverage_text(key, month.half_hours)})"
 }
 
 fn wh_text(wh: i128) -> Text { "{wh.text().with_commas()} Wh" }
@@ -134,4 +143,47 @@ pub fn write(outcome: Outcome, style: Style, add: fn([u8]) fails io.Error) {
   }
 
   for text in summary(outcome, style) { add(line(text)) }
+}
+
+fn review_heading(key: MeterMonth, review: Review) -> Text {
+  verdict = match review.state {
+    :conflicted(conflicts) => held_text(conflicts)
+    :silent => "silent"
+    :not_closed(wh) => "not closed, {wh_text(wh)} so far"
+    :correction_waiting(_) => "correction waiting"
+    :ready(wh) => "ready to bill, {wh_text(wh)}"
+  }
+
+  "{key.meter} {key.month}: {verdict} ({coverage_text(key, review.half_hours)})"
+}
+
+fn gap_text(gap: Gap) -> Text {
+  "missing       {gap.first.text()} to {gap.last.text()} ({gap.half_hours.with_noun("half hour")})"
+}
+
+fn review_details(review: Review, is_brief: Bool) -> List<Text> {
+  texts: List<Text> = match review.state {
+    :conflicted(conflicts) => conflicts.map(conflict => conflict_text(conflict))
+    :correction_waiting(correction) => correction_texts(correction, is_brief)
+    :silent | :not_closed(_) | :ready(_) => []
+  }
+
+  if is_brief { texts } else { texts + review.gaps.map(gap => gap_text(gap)) }
+}
+
+// With `is_brief`, the changes and the gaps are left out.
+pub fn write_statement(statement: Statement, is_brief: Bool, add: fn([u8]) fails io.Error) {
+  for meter, found in statement.meters {
+    review = found else {
+      add(line("{meter} {statement.month}: damaged"))
+      continue
+    }
+
+    add(line(review_heading(MeterMonth { month: statement.month, meter }, review)))
+    for text in review_details(review, is_brief) { add(line("  {text}")) }
+  }
+
+  totals = statement.summary()
+  (ready, not_ready) = (totals.ready.with_noun("meter"), totals.not_ready.with_noun("meter"))
+  add(line("Ready to bill: {ready}, {wh_text(totals.wh)}. Not ready: {not_ready}."))
 }

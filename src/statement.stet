@@ -1,0 +1,111 @@
+// Says what each meter's month can be billed for.
+import io
+import time { Date, YearMonth }
+import ./archive { Recorded }
+import ./correction { Correction }
+import ./coverage { Gap }
+import ./inbox
+import ./plan
+import ./readings { Meter, MeterMonth, Row, all_belong_to }
+import ./resolution { Conflict }
+
+// A month is in the first of these states that applies.
+pub type State =
+  | conflicted(List<Conflict>)
+  | silent
+  | not_closed(wh: i128)
+  | correction_waiting(Correction)
+  | ready(wh: i128)
+
+// `half_hours` is how many of the month's half hours have a reading, in the ledger or the inbox.
+pub data Review { state: State, half_hours: Size, gaps: List<Gap> }
+
+// A meter whose files are damaged has no review, and has a message among the problems.
+pub data Statement { month: YearMonth, meters: Map<Meter, Review?>, problems: List<Text> }
+
+pub data Summary { ready: Int, wh: i128, not_ready: Int }
+
+fn billable_wh(review: Review?) -> i128? {
+  if review?.state is some(:ready(wh)) { wh } else { none }
+}
+
+pub fn Statement.summary(self) -> Summary {
+  bills = @meters.filter_map((_, review) => billable_wh(review))
+  Summary { ready: bills.size, wh: bills.sum(), not_ready: @meters.size - bills.size }
+}
+
+pub fn Statement.needs_attention(self) -> Bool {
+  not @problems.is_empty() or @meters.any((_, review) => review?.state is some(:conflicted(_)))
+}
+
+// `rows` are the recorded rows together with the inbox's.
+fn state_of(recorded: Recorded, rows: [Row]) -> State {
+  entries = resolution.resolve(rows) catch unresolved { return :conflicted(unresolved.conflicts) }
+  if entries.is_empty() { return :silent }
+  if recorded.entries.is_empty() { return :not_closed(resolution.totals(entries).kept.wh) }
+  if correction.between(recorded.entries, entries) is some(found) {
+    return :correction_waiting(found)
+  }
+
+  :ready(recorded.monthly.sum(reading => i128(reading.wh)))
+}
+
+fn review_month(key: MeterMonth, recorded: Recorded, delivered: [Row], today: Date) -> Review {
+  proved require all_belong_to(resolution.rows_in(recorded.entries), key)
+  proved require all_belong_to(delivered, key)
+
+  rows = plan.merge(resolution.rows_in(recorded.entries), delivered)
+  Review {
+    state: state_of(recorded, rows),
+    half_hours: coverage.count(key, rows),
+    gaps: coverage.gaps(key, rows, today),
+  }
+}
+
+// The month before counts too, so that a roof which has fallen silent is noticed.
+fn list_meters(
+  contents: inbox.Contents,
+  monthly_files: read io.Folder?,
+  month: YearMonth,
+) -> List<Meter> {
+  months = (month.plus_months(-1) else month).through(month)
+  var meters =
+    Set.of(contents.rows.keys().filter(key => months.has(key.month)).map(key => key.meter))
+  if monthly_files is some(folder) {
+    for listed in months { meters.add_all(archive.meters_in(folder, listed)) }
+  }
+
+  meters.keys().sorted()
+}
+
+// `monthly_files` is none if there's no archive yet.
+pub fn prepare(
+  deliveries: io.Folder,
+  monthly_files: read io.Folder?,
+  month: YearMonth,
+  today: Date,
+) -> Statement {
+  contents = inbox.scan(deliveries)
+  var statement = Statement { month, meters: Map(), problems: contents.problems }
+  for meter in list_meters(contents, monthly_files, month) {
+    key = MeterMonth { month, meter }
+    recorded = if monthly_files is some(folder) {
+      archive.read_month_for_billing(folder, key) catch failure {
+        reason = match failure {
+          archive.Damaged(e) => e.text()
+          io.Error(e) => e.unquoted()
+        }
+
+        statement.problems.push("{meter} {month} can't be billed: {reason}")
+        statement.meters[meter] = none
+        continue
+      }
+    } else {
+      Recorded { entries: [], monthly: [] }
+    }
+
+    statement.meters[meter] = review_month(key, recorded, contents.rows.get(key) else [], today)
+  }
+
+  statement
+}
