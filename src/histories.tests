@@ -5,7 +5,7 @@ import system { FileTime }
 import server/scenarios { CommandResult, main_host, read_file, run_command, write_file }
 import ./helpers { as_another_user, header, names_in, preview_and_apply }
 import ./main
-import ./model { Age, Day, File, Model, Reading, Roof, Value, Wait }
+import ./model { Age, Day, File, Model, Month, Reading, Roof, Value, Wait }
 
 // Each follows a good row, which then mustn't count.
 table Flaw   | ending: Str {
@@ -25,6 +25,7 @@ type Step =
   | switch_user  // between the files' owner and someone who can't be told whether they're open
   | preview(Day, Wait)
   | apply(Day, Wait)
+  | statement(Month, Day, Wait)
   | swap_folders(Day, is_applied: Bool)
 
 fn row_text(value: Value) -> Text {
@@ -105,6 +106,16 @@ fn take_step(edit model: Model, step: Step) {
       model.apply(day, wait)
       expect_same_files(model)
     }
+    :statement(month, day, wait) => {
+      result =
+        as_current_user(model, () => run_command("{command(day, wait)} --statement {month.text}"))
+      (lines, exit_code) = model.statement(month, day)
+      expect result.stdout.lines().map(line => Text(line)) == lines
+        and result.exit_code == exit_code
+      expect result.stderr.lines().map(line => Text(line.cut_text(": line ").0))
+        == model.bad_names().map(name => "meter-compact: in/{name}")
+      expect_same_files(model)
+    }
     :swap_folders(day, is_applied) => {
       result = run_command("out in --today {day.date}{if is_applied { " --apply" } else { "" }}")
       is_refused = result.exit_code == 2
@@ -168,6 +179,26 @@ test "so does a history in which a closed month is corrected, on each day" with 
   )
 }
 
+test "so does a statement of a closed month, whatever has arrived since" (
+  closed: (Value, Value),
+  late: (Value, Value),
+  month: Month,
+  day: Day,
+) with scenarios {
+  statement = Step.statement(month, day, :usual)
+  check_history(
+    [],
+    [
+      :deliver_two(:a, closed.0, closed.1),
+      :apply(:january_8, :usual),
+      :deliver_two(:b, late.0, late.1),
+      statement,
+      :apply(day, :usual),
+      statement,
+    ],
+  )
+}
+
 // The east roof's November, apart from its last half hour.
 fn nearly_a_month() -> List<Reading> {
   List.filled_by(1439, at => {
@@ -209,6 +240,7 @@ test "only its own last half hour completes a month, and a conflict still holds 
     :apply(:december_1, :usual),
     :take_out(:c),
     :apply(:december_1, :long),
+    :statement(:november, :december_1, :usual),
 
     // Now it's the ledger that makes the month complete.
     :deliver(:c, Value { ..last_half_hour, revision: 2 }),

@@ -7,9 +7,9 @@ pub table Roof | id: Str {
 }
 
 // `last_day` counts from the last day of November.
-table Month | text: Str | half_hours: Int | last_day: Int {
-  november  | "2026-11" | 1440            | 0
-  december  | "2026-12" | 1488            | 31
+pub table Month | text: Str | half_hours: Int | last_day: Int {
+  november      | "2026-11" | 1440            | 0
+  december      | "2026-12" | 1488            | 31
 }
 
 // The half hours around the end of November. One is delivered in UTC.
@@ -284,18 +284,23 @@ fn Review.correction(self) -> List<Text> {
   changes
 }
 
+fn Review.heading(self, state: Str) -> Text {
+  coverage = "{@half_hours().with_commas()} of {@month.half_hours.with_commas()} half hours"
+  "{@roof.id} {@month.text}: {state} ({coverage})"
+}
+
+fn Review.conflicts(self) -> List<Text> {
+  @with_fate("conflict").map(((line, winner)) => {
+    "  {line.reading.start} revision {line.reading.revision}: "
+      + "{winner.reading.wh} Wh in {winner.source} line {winner.number}, "
+      + "but {line.reading.wh} Wh in {line.source} line {line.number}"
+  })
+}
+
 // The lines that a month has in a preview, apart from its originals.
 fn Review.description(self, day: Day, wait: Wait) -> List<Text> {
-  coverage = "{@half_hours().with_commas()} of {@month.half_hours.with_commas()} half hours"
-  var lines: List<Text> = ["{@roof.id} {@month.text}: {@standing(day, wait)} ({coverage})"]
-  for (line, winner) in @with_fate("conflict") {
-    lines.push(
-      "  {line.reading.start} revision {line.reading.revision}: "
-        + "{winner.reading.wh} Wh in {winner.source} line {winner.number}, "
-        + "but {line.reading.wh} Wh in {line.source} line {line.number}"
-    )
-  }
-
+  var lines = @conflicts()
+  lines.insert(0, @heading(@standing(day, wait)))
   if not @closes(day, wait) { return lines }
   lines.push("  monthly file  {@month.text}/{@roof.id}.csv")
   for name in ["kept", "repeated", "superseded"] {
@@ -334,4 +339,64 @@ pub fn Model.preview(self, day: Day, wait: Wait) -> List<Text> {
   lines.push("Would close {months}, remove {originals} and leave {staying}.")
   lines.push("Nothing was changed. To go ahead, add --apply.")
   lines
+}
+
+fn Month.start_text(self, at: Int) -> Text {
+  (day, hour, minute) = (at / 48 + 1, at % 48 / 2, at % 2 * 30)
+  "{@text}-{day.zero_pad(2)}T{hour.zero_pad(2)}:{minute.zero_pad(2)}:00+09:00"
+}
+
+fn Review.gaps(self, day: Day) -> List<Text> {
+  starts = Set.of(@lines.map(line => line.reading.start))
+  past = List
+    .filled_by(@month.half_hours, at => @month.start_text(at))
+    .filter(start => start[..10] < day.date)
+  var lines = List<Text>()
+  for run in past.chunks_by(start => starts.has(start)) {
+    if starts.has(run[0]) { continue }
+    lines.push(
+      "  missing       {run[0]} to {run[run.size - 1]} ({run.size.with_noun("half hour")})"
+    )
+  }
+
+  lines
+}
+
+// Returns the lines that a statement should print, and its exit code. No history damages a file.
+pub fn Model.statement(self, month: Month, day: Day) -> (List<Text>, Int) {
+  var lines = List<Text>(), bills = List<Int>(), listed = 0
+  var needs_attention = not @bad_names().is_empty()
+  for roof in Roof.all {
+    review = @review(month, roof)
+
+    // November is the month before December, and no roof has a row in October.
+    if review.lines.is_empty() and @review(:november, roof).lines.is_empty() { continue }
+    listed += 1
+    var details = List<Text>()
+    state = if review.is_held() {
+      needs_attention = true
+      details = review.conflicts()
+      "held open by {details.size.with_noun("conflict")}"
+    } else if review.lines.is_empty() {
+      "silent"
+    } else if not review.has_closed() {
+      "not closed, {total(review.lines)} so far"
+    } else if not review.correction().is_empty() {
+      details = review.correction()
+      "correction waiting"
+    } else {
+      bills.push(kept(review.recorded).sum(reading => reading.wh))
+      "ready to bill, {total(review.recorded)}"
+    }
+
+    lines.push(review.heading(state))
+    lines.extend(details + review.gaps(day))
+  }
+
+  lines.push(
+    "Ready to bill: {bills.size.with_noun("meter")}, {bills.sum().with_commas()} Wh. "
+      + "Not ready: {(listed - bills.size).with_noun("meter")}."
+  )
+
+  (lines, if needs_attention { 1 } else { 0 })
 }
