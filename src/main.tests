@@ -494,6 +494,7 @@ test "a power cut after a run brings back no original in a subfolder" with scena
 table Command | arguments: Str {
   preview     | "in out --today 2027-01-07"
   apply       | "in out --today 2027-01-07 --apply"
+  statement   | "in out --today 2027-01-07 --statement 2026-11"
   other_inbox | "other out --today 2027-01-07 --apply"
 }
 

@@ -1,5 +1,6 @@
 // These tests run the real main on a simulated machine.
-import server/scenarios { CommandResult, run_command, write_file }
+import file_details
+import server/scenarios { CommandResult, main_host, run_command, write_file }
 import ./helpers { all_files, all_folders, deliver, header }
 import ./main
 
@@ -219,5 +220,114 @@ test "a malformed month, or --apply, gets no statement" with scenarios {
 
     result = run_unchanging("{november} --apply")
     expect result.exit_code == 2 and result.stdout.is_empty() and result.stderr.contains("--apply")
+  })
+}
+
+const noon_row = "a,2026-11-30T12:00:00+09:00,1,7"
+
+const one_bill = """
+  a 2026-11: ready to bill, 7 Wh (1 of 1,440 half hours)
+  Ready to bill: 1 meter, 7 Wh. Not ready: 0 meters.
+
+  """
+
+test "a month with no meters still has its last line, at either end of the calendar"
+    with scenarios {
+  with_tool(() => {
+    write_month("2026-11/a", [noon_row])
+    deliver("1.csv", [noon_row])
+    for month in ["0000-01", "2026-10", "2027-01", "9999-12"] {
+      expect run_unchanging("in out --statement {month}")
+        == CommandResult { stdout: "Ready to bill: 0 meters, 0 Wh. Not ready: 0 meters.\n" }
+    }
+  })
+}
+
+test "a bad delivery is reported, and holds no meter back" with scenarios {
+  with_tool(() => {
+    write_month("2026-11/a", [noon_row])
+    deliver("bad.csv", ["a,2026-11-30T12:00:00+09:00,2,8", "b,2026-11-30T12:00:00+09:00,1,"])
+    stderr = "meter-compact: in/bad.csv: line 3: wh has to be a whole number from 0 to 2^63 - 1\n"
+    expect run_unchanging("{november} --brief")
+      == CommandResult { exit_code: 1, stdout: one_bill, stderr }
+  })
+}
+
+test "what's wrong with another month, or with an original's name, doesn't matter" with scenarios {
+  with_tool(() => {
+    write_month("2026-11/a", [noon_row])
+    write_file("out/ledgers/2026-10/a.csv", "garbage")
+    write_file("out/2026-09", "")
+    deliver("1.csv", ["a,2026-10-01T12:00:00+09:00,1,1", "a,2026-10-01T12:00:00+09:00,1,2"])
+    deliver("{"n".repeat(250)}.csv", [noon_row])
+    expect run_unchanging("{november} --brief") == CommandResult { stdout: one_bill }
+  })
+}
+
+test "damage comes before a conflict, and has no further lines" with scenarios {
+  with_tool(() => {
+    deliver("1.csv", [noon_row, "a,2026-11-30T12:00:00+09:00,1,8"])
+    name = each("2026-11/a.csv", "ledgers/2026-11/a.csv")
+    write_file("out/{name}{each("", "/inside")}", "garbage\n")
+    result = run_unchanging(november)
+    expect result.exit_code == 1 and result.stderr.contains("out/{name}: ")
+    expect result.stdout
+      == "a 2026-11: damaged\nReady to bill: 0 meters, 0 Wh. Not ready: 1 meter.\n"
+  })
+}
+
+test "a folder of either month that can't be listed stops the statement" with scenarios {
+  folder = each("2026-10", "2026-11", "ledgers/2026-10", "ledgers/2026-11")
+  with_tool(() => {
+    set_up_five_roofs()
+    main_host().run_function(() => {
+      archive: Path = "out"
+      file_details.chmod(archive.inside(folder) else panic("it's a plain path"), 0)
+    })
+
+    expect run_unchanging(november)
+      == CommandResult { exit_code: 2, stderr: "meter-compact: out/{folder}: access is denied\n" }
+  })
+}
+
+test "a statement refuses the folders that a preview does" with scenarios {
+  with_tool(() => {
+    set_up_five_roofs()
+    for folders in ["out in", "in in/out", "nowhere out", "in out/2026-11/roof-17.csv"] {
+      refusal = run_unchanging(folders)
+      expect refusal.exit_code == 2 and run_unchanging("{folders} --statement 2026-11") == refusal
+    }
+  })
+}
+
+test "an interrupted correction is never billed at its old total" with scenarios {
+  with_tool(() => {
+    write_month("2026-11/a", ["a,2026-11-30T12:00:00+09:00,0,900"])
+    deliver("fix.csv", [noon_row])
+    simulate(() => { _ = run_command("in out --today 2026-12-10 --apply") })
+
+    // The simulation may cut the power after any later command, which changes the files.
+    stdout = run_command("{november} --brief").stdout
+    expect stdout == one_bill
+      or stdout.ends_with("Ready to bill: 0 meters, 0 Wh. Not ready: 1 meter.\n")
+
+    expect run_command("in out --today 2026-12-10 --apply").exit_code == 0
+    expect run_command("{november} --brief") == CommandResult { stdout: one_bill }
+  })
+}
+
+test "whichever call to the disk fails, a statement is right or says that it has a problem"
+    with scenarios {
+  with_tool(() => {
+    write_month("2026-10/b", ["b,2026-10-30T12:00:00+09:00,1,5"])
+    write_month("2026-11/a", [noon_row])
+    deliver("fix.csv", ["a,2026-11-30T12:00:00+09:00,2,8"])
+    right = run_command(november)
+    most_calls = 200
+    calls = each(0..=most_calls)
+    main_host().edit_disk(disk => { disk.failing_calls = [calls] })
+    result = run_unchanging(november)
+    expect result == right
+      or (calls < most_calls and result.exit_code != 0 and not result.stderr.is_empty())
   })
 }
