@@ -30,11 +30,17 @@ awk -v roofs="$roofs" '
 test "$(grep -c 'would close, complete' preview)" = "$roofs"
 test "$(grep -c '^  replaces' preview)" = $((roofs * 1500))
 
+"$PROGRAM" inbox archive --today 2026-12-01 --statement 2026-11 > statement
+test "$(grep -c 'not closed, .* Wh so far (1,440 of 1,440 half hours)' statement)" = "$roofs"
+
 "$PROGRAM" inbox archive --today 2026-12-01 --apply --brief > report
 test -z "$(find inbox -type f)"
 
 awk -F, 'FNR > 1 { total += $4 } END { printf "%.0f\n", total }' archive/2026-11/*.csv > total
 diff expected-total total
+
+"$PROGRAM" inbox archive --today 2026-12-01 --statement 2026-11 > statement
+tail -1 statement | cut -d, -f2- | cut -d. -f1 | tr -cd '0-9\n' | diff expected-total -
 
 fates=$(awk -F, '{ rows[$5]++ } END { print rows["kept"], rows["repeated"], rows["superseded"] }' \
   archive/ledgers/2026-11/*.csv)
