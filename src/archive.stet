@@ -2,7 +2,7 @@
 import io
 import time { YearMonth }
 import ./ledger
-import ./readings { Malformed, Meter, MeterMonth, Reading, Row, belongs_to }
+import ./readings { Malformed, Meter, MeterMonth, Row, belongs_to }
 import ./resolution { Entry }
 
 // A file that isn't as this program writes it.
@@ -120,7 +120,7 @@ fn read_monthly(folder: io.Folder, key: MeterMonth) -> List<Row> {
 }
 
 // A month's ledger and monthly file. One that's missing is empty.
-pub data Recorded { entries: List<Entry>, monthly: List<Reading> }
+pub data Recorded { entries: List<Entry>, monthly: List<Row> }
 
 // Returns what earlier runs recorded. The originals may be gone, so this fails if the files show
 // any sign that replacing them would lose something.
@@ -141,7 +141,7 @@ pub fn read_month(folder: io.Folder, key: MeterMonth) -> Recorded {
     last read_monthly(source, month) returned monthly
       and source.name == folder.name
       and month == key
-      and result.monthly == monthly.map(row => row.reading)
+      and result.monthly == monthly
       and every ours in monthly {
         any entry in result.entries { entry.row.reading == ours.reading }
       }
@@ -167,7 +167,7 @@ pub fn read_month(folder: io.Folder, key: MeterMonth) -> Recorded {
     fail damaged(folder, monthly_name(key), "line {row.line}: the ledger doesn't have this reading")
   }
 
-  Recorded { entries, monthly: monthly.map(row => row.reading) }
+  Recorded { entries, monthly }
 }
 
 // The bills come from the monthly file, so this also fails if a ledger is there and that file is
@@ -179,7 +179,7 @@ pub fn read_month_for_billing(folder: io.Folder, key: MeterMonth) -> Recorded {
   }
 
   kept = resolution.kept_readings(recorded.entries).sorted_by(reading => reading.start)
-  if recorded.monthly != kept {
+  if recorded.monthly.map(row => row.reading) != kept {
     fail damaged(folder, monthly_name(key), "it doesn't have just the kept readings, in order")
   }
 

@@ -14,14 +14,19 @@ pub data Correction { from: i128, to: i128, changes: List<Change> }
 pub fn between(ledger: [Entry], merged: [Entry]) -> Correction? {
   if ledger.is_empty() { return none }
 
-  old_wh = Map.of(resolution.kept_readings(ledger), reading => (reading.start, reading.wh))
-  changes = resolution.kept_readings(merged)
-    .map(reading => Change {
-      start: reading.start,
-      from: old_wh.get(reading.start),
-      to: reading.wh,
-    })
-    .filter(change => change.from != change.to)
+  var old_wh = Map<HalfHour, Count>()
+  for entry in ledger {
+    if entry.fate is :kept { old_wh[entry.row.reading.start] = entry.row.reading.wh }
+  }
+
+  var changes = List<Change>()
+  for entry in merged {
+    if entry.fate is not :kept { continue }
+    (start, to) = (entry.row.reading.start, entry.row.reading.wh)
+    from = old_wh.get(start)
+    if from != to { changes.push(Change { start, from, to }) }
+  }
+
   if changes.is_empty() { return none }
 
   Correction {

@@ -47,7 +47,7 @@ fn state_of(recorded: Recorded, rows: [Row]) -> State {
     return :correction_waiting(found)
   }
 
-  :ready(recorded.monthly.sum(reading => i128(reading.wh)))
+  :ready(recorded.monthly.sum(row => i128(row.reading.wh)))
 }
 
 fn review_month(key: MeterMonth, recorded: Recorded, delivered: [Row], today: Date) -> Review {
