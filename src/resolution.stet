@@ -13,7 +13,7 @@ pub data Tally { rows: Int, wh: i128 }
 pub data Totals { kept: Tally, repeated: Tally, superseded: Tally }
 
 // Rows are matched by their times alone, so two meters' rows would correct each other.
-spec fn are_of_one_meter(rows: [Row]) -> Bool {
+pub spec fn are_of_one_meter(rows: [Row]) -> Bool {
   every row in rows { row.reading.meter == rows[0].reading.meter }
 }
 

@@ -40,6 +40,8 @@ pub fn Statement.needs_attention(self) -> Bool {
 
 // `rows` are the recorded rows together with the inbox's.
 fn state_of(recorded: Recorded, rows: [Row]) -> State {
+  proved require resolution.are_of_one_meter(rows)
+
   entries = resolution.resolve(rows) catch unresolved { return :conflicted(unresolved.conflicts) }
   if entries.is_empty() { return :silent }
   if recorded.entries.is_empty() { return :not_closed(resolution.totals(entries).kept.wh) }
