@@ -127,6 +127,7 @@ pub data Recorded { entries: List<Entry>, monthly: List<Row> }
 pub fn read_month(folder: io.Folder, key: MeterMonth) -> Recorded {
   claim if succeeds {
     readings.all_belong_to(resolution.rows_in(result.entries), key)
+      and resolution.counts_nothing_twice(result.entries)
   }
 
   claim if succeeds {

@@ -48,7 +48,7 @@ fn read_rows(folder: io.Folder, name: Str) -> List<Row> {
   readings.parse_rows(source_name(name), folder.read(name))
 }
 
-spec fn is_sorted_into_months(rows: Map<MeterMonth, List<Row>>) -> Bool {
+pub spec fn is_sorted_into_months(rows: Map<MeterMonth, List<Row>>) -> Bool {
   every key, month in rows { readings.all_belong_to(month, key) }
 }
 

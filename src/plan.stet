@@ -33,6 +33,7 @@ pub spec fn has_entry(entries: [Entry], row: Row) -> Bool {
 // `ledger` is what the archive has for this meter and month, and `delivered` what the inbox has.
 pub fn plan_month(key: MeterMonth, ledger: [Entry], delivered: [Row], schedule: Schedule) -> Plan {
   proved require all_belong_to(resolution.rows_in(ledger), key) and all_belong_to(delivered, key)
+  proved require resolution.counts_nothing_twice(ledger)
   spec recorded = resolution.rows_in(ledger)
   spec merged = merge(recorded, delivered)
   spec positions = coverage.positions(key.month)
@@ -72,6 +73,10 @@ pub fn plan_month(key: MeterMonth, ledger: [Entry], delivered: [Row], schedule: 
   // So what's proved of `resolve` holds for the month that's saved.
   claim if result.decision is :close(entries, _) {
     resolution.resolve(merged) returns resolved and resolved == entries
+  }
+
+  claim if result.decision is :close(entries, found) {
+    correction.describes(found, ledger, entries)
   }
 
   rows = merge(resolution.rows_in(ledger), delivered)

@@ -41,6 +41,8 @@ pub fn Statement.needs_attention(self) -> Bool {
 // `rows` are the recorded rows together with the inbox's.
 fn state_of(recorded: Recorded, rows: [Row]) -> State {
   proved require resolution.are_of_one_meter(rows)
+  proved require resolution.counts_nothing_twice(recorded.entries)
+  proved require every entry in recorded.entries { rows.has(entry.row) }
 
   entries = resolution.resolve(rows) catch unresolved { return :conflicted(unresolved.conflicts) }
   if entries.is_empty() { return :silent }
@@ -55,6 +57,7 @@ fn state_of(recorded: Recorded, rows: [Row]) -> State {
 fn review_month(key: MeterMonth, recorded: Recorded, delivered: [Row], today: Date) -> Review {
   proved require all_belong_to(resolution.rows_in(recorded.entries), key)
   proved require all_belong_to(delivered, key)
+  proved require resolution.counts_nothing_twice(recorded.entries)
 
   rows = plan.merge(resolution.rows_in(recorded.entries), delivered)
   Review {
@@ -62,6 +65,22 @@ fn review_month(key: MeterMonth, recorded: Recorded, delivered: [Row], today: Da
     half_hours: coverage.count(key, rows),
     gaps: coverage.gaps(key, rows, today),
   }
+}
+
+fn review_meter(
+  contents: inbox.Contents,
+  monthly_files: read io.Folder?,
+  key: MeterMonth,
+  today: Date,
+) -> Review {
+  proved require inbox.is_sorted_into_months(contents.rows)
+
+  recorded = match monthly_files {
+    some(folder) => archive.read_month_for_billing(folder, key)
+    none => Recorded { entries: [], monthly: [] }
+  }
+
+  review_month(key, recorded, contents.rows.get(key) else [], today)
 }
 
 // The month before counts too, so that a roof which has fallen silent is noticed.
@@ -91,22 +110,15 @@ pub fn prepare(
   var statement = Statement { month, meters: Map(), problems: contents.problems }
   for meter in list_meters(contents, monthly_files, month) {
     key = MeterMonth { month, meter }
-    recorded = if monthly_files is some(folder) {
-      archive.read_month_for_billing(folder, key) catch failure {
-        reason = match failure {
-          archive.Damaged(e) => e.text()
-          io.Error(e) => e.unquoted()
-        }
-
-        statement.problems.push("{meter} {month} can't be billed: {reason}")
-        statement.meters[meter] = none
-        continue
+    statement.meters[meter] = review_meter(contents, monthly_files, key, today) catch failure {
+      reason = match failure {
+        archive.Damaged(e) => e.text()
+        io.Error(e) => e.unquoted()
       }
-    } else {
-      Recorded { entries: [], monthly: [] }
-    }
 
-    statement.meters[meter] = review_month(key, recorded, contents.rows.get(key) else [], today)
+      statement.problems.push("{meter} {month} can't be billed: {reason}")
+      none
+    }
   }
 
   statement
