@@ -171,9 +171,27 @@ pub fn read_month(folder: io.Folder, key: MeterMonth) -> Recorded {
   Recorded { entries, monthly }
 }
 
+// The monthly file has each kept reading once, in order of time, and nothing else.
+pub spec fn agrees_with_ledger(recorded: Recorded) -> Bool {
+  monthly = recorded.monthly.map(row => row.reading)
+  is_permutation(
+    monthly,
+    recorded.entries.filter(entry => entry.fate is :kept).map(entry => entry.row.reading),
+  ) and every at in 1..monthly.size { monthly[at - 1].start <= monthly[at].start }
+}
+
 // The bills come from the monthly file, so this also fails if a ledger is there and that file is
 // missing or behind it, which a run would mend.
 pub fn read_month_for_billing(folder: io.Folder, key: MeterMonth) -> Recorded {
+  claim if succeeds {
+    last read_month(source, month) returned recorded
+      and source.name == folder.name
+      and month == key
+      and recorded == result
+  }
+
+  claim if succeeds { agrees_with_ledger(result) }
+
   recorded = read_month(folder, key)
   if recorded.monthly.is_empty() and folder.exists(ledger_name(key)) {
     fail damaged(folder, monthly_name(key), "it's missing, though the month has a ledger")

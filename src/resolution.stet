@@ -18,7 +18,7 @@ pub spec fn are_of_one_meter(rows: [Row]) -> Bool {
 }
 
 // No row corrects this reading.
-spec fn is_latest(reading: Reading, rows: [Row]) -> Bool {
+pub spec fn is_latest(reading: Reading, rows: [Row]) -> Bool {
   every other in rows {
     if other.reading.start == reading.start { other.reading.revision <= reading.revision }
   }

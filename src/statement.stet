@@ -7,7 +7,7 @@ import ./coverage { Gap }
 import ./inbox
 import ./plan
 import ./readings { Meter, MeterMonth, Row, all_belong_to }
-import ./resolution { Conflict }
+import ./resolution { Conflict, Entry }
 
 // A month is in the first of these states that applies.
 pub type State =
@@ -30,7 +30,12 @@ fn billable_wh(review: Review?) -> i128? {
 }
 
 pub fn Statement.summary(self) -> Summary {
-  bills = @meters.filter_map((_, review) => billable_wh(review))
+  spec reviews = @meters.values()
+  claim result.ready == reviews.count(review => review?.state is some(:ready(_)))
+  claim result.not_ready == reviews.count(review => review?.state is not some(:ready(_)))
+  claim result.wh == reviews.sum(review => if review?.state is some(:ready(wh)) { wh } else { 0 })
+
+  bills = @meters.values().filter_map(review => billable_wh(review))
   Summary { ready: bills.size, wh: bills.sum(), not_ready: @meters.size - bills.size }
 }
 
@@ -38,11 +43,36 @@ pub fn Statement.needs_attention(self) -> Bool {
   not @problems.is_empty() or @meters.any((_, review) => review?.state is some(:conflicted(_)))
 }
 
+// Some row that counts has watt-hours which the ledger doesn't keep for its half hour.
+spec fn has_change(ledger: [Entry], rows: [Row]) -> Bool {
+  any row in rows {
+    resolution.is_latest(row.reading, rows)
+      and not correction.keeps(ledger, row.reading.start, row.reading.wh)
+  }
+}
+
 // `rows` are the recorded rows together with the inbox's.
 fn state_of(recorded: Recorded, rows: [Row]) -> State {
   proved require resolution.are_of_one_meter(rows)
   proved require resolution.counts_nothing_twice(recorded.entries)
   proved require every entry in recorded.entries { rows.has(entry.row) }
+  claim (result is :conflicted(_)) == resolution.has_conflict(rows)
+  claim (result is :silent) == rows.is_empty()
+  claim (result is :ready(_))
+    == (not recorded.entries.is_empty()
+      and not resolution.has_conflict(rows)
+      and not has_change(recorded.entries, rows))
+  claim if result is :ready(wh) { wh == recorded.monthly.sum(row => row.reading.wh) }
+  claim if result is :not_closed(wh) {
+    recorded.entries.is_empty()
+      and resolution.resolve(rows) returns entries
+      and wh == resolution.totals(entries).kept.wh
+  }
+
+  claim if result is :correction_waiting(found) {
+    resolution.resolve(rows) returns entries
+      and correction.describes(found, recorded.entries, entries)
+  }
 
   entries = resolution.resolve(rows) catch unresolved { return :conflicted(unresolved.conflicts) }
   if entries.is_empty() { return :silent }
@@ -58,6 +88,17 @@ fn review_month(key: MeterMonth, recorded: Recorded, delivered: [Row], today: Da
   proved require all_belong_to(resolution.rows_in(recorded.entries), key)
   proved require all_belong_to(delivered, key)
   proved require resolution.counts_nothing_twice(recorded.entries)
+  proved require archive.agrees_with_ledger(recorded)
+
+  // Nobody is billed for a total that the inbox is about to change. Each of its rows either has the
+  // kept watt-hours, or is outranked by another.
+  claim if result.state is :ready(wh) {
+    wh == recorded.monthly.sum(row => row.reading.wh) and every row in delivered {
+      correction.keeps(recorded.entries, row.reading.start, row.reading.wh)
+        or not resolution.is_latest(row.reading, resolution.rows_in(recorded.entries))
+        or not resolution.is_latest(row.reading, delivered)
+    }
+  }
 
   rows = plan.merge(resolution.rows_in(recorded.entries), delivered)
   Review {
@@ -74,6 +115,22 @@ fn review_meter(
   today: Date,
 ) -> Review {
   proved require inbox.is_sorted_into_months(contents.rows)
+
+  // A review is of that month's own files, and of all that the inbox has for it.
+  claim before review_month(reviewed, recorded, delivered, day) {
+    reviewed == key
+      and day == today
+      and delivered == (contents.rows.get(key) else [])
+      and match monthly_files {
+        some(folder) => last archive.read_month_for_billing(source, month) returned found
+          and source.name == folder.name
+          and month == key
+          and found == recorded
+        none => recorded.entries.is_empty()
+      }
+  }
+
+  claim if succeeds { last review_month returned review and review == result }
 
   recorded = match monthly_files {
     some(folder) => archive.read_month_for_billing(folder, key)
@@ -106,6 +163,21 @@ pub fn prepare(
   month: YearMonth,
   today: Date,
 ) -> Statement {
+  claim never uses files except [files.read]
+  claim before review_meter(contents, _, _, day) {
+    day == today and last inbox.scan returned scanned and identical(scanned.rows, contents.rows)
+  }
+
+  claim if succeeds {
+    result.month == month and every meter, found in result.meters {
+      if found is some(review) {
+        any review_meter(_, _, key, _) returned made {
+          key.meter == meter and key.month == month and made == review
+        }
+      }
+    }
+  }
+
   contents = inbox.scan(deliveries)
   var statement = Statement { month, meters: Map(), problems: contents.problems }
   for meter in list_meters(contents, monthly_files, month) {
