@@ -55,12 +55,43 @@ proof fn count_positions(starts: [HalfHour], end: Int) {
 // A longest run of half hours that have no reading.
 pub data Gap { first: HalfHour, last: HalfHour, half_hours: Size }
 
+spec fn spans(gap: Gap, at: Int) -> Bool { position(gap.first) <= at <= position(gap.last) }
+
+// The gaps are in order and counted right, and no two of them touch.
+spec fn are_separate_runs(found: [Gap], month: YearMonth) -> Bool {
+  (every gap in found {
+    gap.first.month() == month
+      and gap.last.month() == month
+      and 1 <= gap.half_hours == position(gap.last) - position(gap.first) + 1
+  }) and every i in 1..found.size { position(found[i - 1].last) + 1 < position(found[i].first) }
+}
+
+spec fn is_missing(month: YearMonth, rows: [Row], today: Date, at: Int) -> Bool {
+  month.first_day().day_number() + at / 48 < today.day_number() and not has_reading(rows, at)
+}
+
 // Returns a month's gaps in order of time. Only the days before `today` count.
 pub fn gaps(key: MeterMonth, rows: [Row], today: Date) -> List<Gap> {
+  proved require all_belong_to(rows, key)
+  claim are_separate_runs(result, key.month)
+  claim every at in positions(key.month) {
+    is_missing(key.month, rows, today, at) == any gap in result { spans(gap, at) }
+  }
+
   starts = Set.of(rows.map(row => row.reading.start))
   var found = List<Gap>(), is_in_gap = false
   for at in 0..calendar.half_hours_in(key.month) {
+    invariant are_separate_runs(found, key.month)
+    invariant every gap in found { position(gap.last) < at }
+    invariant is_in_gap == (found.last() is some(latest) and position(latest.last) == at - 1)
+    invariant every done in 0..at {
+      is_missing(key.month, rows, today, done) == any gap in found { spans(gap, done) }
+    }
+
     start = calendar.half_hour_at(key.month, at)
+    prove position(start) == at and start.month() == key.month
+    prove (start.day < today) == (key.month.first_day().day_number() + at / 48 < today.day_number())
+    prove starts.has(start) == has_reading(rows, at)
     if start.day >= today { break }
     if starts.has(start) {
       is_in_gap = false

@@ -90,6 +90,11 @@ fn review_month(key: MeterMonth, recorded: Recorded, delivered: [Row], today: Da
   proved require resolution.counts_nothing_twice(recorded.entries)
   proved require archive.agrees_with_ledger(recorded)
 
+  spec merged = plan.merge(resolution.rows_in(recorded.entries), delivered)
+  claim result.state == state_of(recorded, merged)
+  claim result.half_hours == coverage.count(key, merged)
+  claim result.gaps == coverage.gaps(key, merged, today)
+
   // Nobody is billed for a total that the inbox is about to change. Each of its rows either has the
   // kept watt-hours, or is outranked by another.
   claim if result.state is :ready(wh) {
