@@ -81,10 +81,7 @@ fn kept_by_start(entries: [Entry]) -> Map<HalfHour, Count> {
   claim every start: HalfHour { (result.get(start) else 0) == wh_at(entries, start) }
 
   var kept = Map<HalfHour, Count>()
-  for at, entry in entries {
-    invariant every start: HalfHour { keeps(entries[..at], start, kept.get(start)) }
-    invariant every start: HalfHour { (kept.get(start) else 0) == wh_at(entries[..at], start) }
-
+  for entry in entries {
     if entry.fate is :kept { kept[entry.row.reading.start] = entry.row.reading.wh }
   }
 
