@@ -1,6 +1,6 @@
 # meter-compact
 
-Replaces half-hourly rooftop meter files with one file for each meter and month. It previews by default. With `--apply` it writes the monthly files, reads them back, and then removes the originals whose rows are all accounted for.
+Replaces half-hourly rooftop meter files with one file for each meter and month. It previews by default. With `--apply` it writes the monthly files, reads them back, and then removes the originals whose rows are all accounted for. With `--statement` it says what a month can be billed for.
 
     stet build -o tmp/meter-compact
     tmp/meter-compact --help
@@ -96,6 +96,8 @@ Each `missing` line is a longest run of half hours with no reading, given by its
 
 A statement reads, locks and refuses folders as a preview does, and takes a missing ARCHIVE for an empty one. `--wait-days` makes no difference to it. It exits with 1 for damage, a conflict or a bad delivery. It exits with 2, and prints no statement, if the month is malformed, if `--apply` is also given, or if an archive folder for either month is there but can't be listed.
 
+On a test machine, a statement of 2,000 closed months took 4 seconds. It also reads the whole inbox, which added 9 seconds for 864,000 files.
+
 ## How sure it is
 
 **Proved:**
@@ -109,10 +111,15 @@ A statement reads, locks and refuses folders as a preview does, and takes a miss
 - An original is only ever deleted under a name that ends in `.clearing`, and is given such a name only if it was just seen to be free.
 - An original is deleted only after the system has said that it isn't open for writing, or, where it couldn't say, after its modification time was seen to be at least 30 minutes from the clock.
 - INBOX isn't scanned for deliveries, and no archive is made, until a search of INBOX for a ledger has finished and found none. The search itself is only tested.
-- A preview writes and removes nothing.
+- A correction has each half hour whose kept watt-hours differ from the ledger's, or that had no reading, with its old and new values, and no others. Its totals are the kept watt-hours before and after, and differ by exactly the sum of its changes. A closed month that's planned to close again has a correction exactly when it has such a half hour.
+- A meter whose files aren't found to be damaged is ready to bill exactly when its ledger has rows, no rows conflict, and no row that was read from the inbox would change a half hour's watt-hours. Its amount is the sum of its monthly file's rows.
+- A statement's total is exactly the sum of the meters that are ready, and each of the others counts as not ready.
+- A month's gaps are in order, and are exactly its longest runs of half hours with no reading, in the days before the date that they're worked out for.
+- A preview or a statement writes and removes nothing.
 
 **Checked on every run,** with a proof that the check can't be skipped:
 - A month's rows aren't used if its monthly file has a reading that its ledger lacks.
+- No meter is ready to bill unless its monthly file has exactly its ledger's kept readings, in order of time.
 - Before a ledger is saved, its text is parsed and compared with the plan. Neither file is replaced until a draft of the new one has been read back.
 - Both files are read back and compared with the plan before their rows count as accounted for.
 - An original is read again before it's removed, and stays unless each of its rows was read back from a ledger in this run. The proof covers each method that changes the set of such rows, `Accounted`, but not a new function in archive.stet that built one.
@@ -124,8 +131,9 @@ The proofs start from the cells that the CSV reader returns, and from the instan
 - That a month which isn't saved, as in a preview, was planned with its ledger's rows.
 - That a month which is planned to close does get saved, and its originals cleared.
 - That an original which may still be uploading keeps its name, and that a later run removes it.
-- The report, and that a preview says just what `--apply` then does.
+- The report, the order of its changes, and that a preview says just what `--apply` then does.
+- Which meters a statement lists, that it calls none damaged without cause, that it's given the operator's folders, month and date, and its wording and exit code.
 - Recovery from kills, power cuts and disk errors, runs at the same time, and deliveries that arrive during a run. The scripts that play a disk like NFS, and a system that can't say whether a file is open, need `strace`, and are skipped without it.
-- That a preview's time doesn't grow with the square of its input.
+- That a preview's time doesn't grow with the square of its input, and that a statement for 2,000 roofs takes seconds.
 
-Generated histories are compared with a simple model, down to each line of the report and each byte of the archive. They have previews, complete months, bad deliveries, files that were taken out or left by a crash, a name that's near the disk's limit, files of several ages, a user who can't be told whether they're open, swapped folders, and three waiting periods. Each `--apply` in them with the folders in order follows a preview. It has to remove exactly the originals that the preview named, and change no other files but the named monthly ones and their ledgers.
+Generated histories are compared with a simple model, down to each line of the report and each byte of the archive. They have previews, statements, corrections, complete months, bad deliveries, files that were taken out or left by a crash, a name that's near the disk's limit, files of several ages, a user who can't be told whether they're open, swapped folders, and three waiting periods. Each `--apply` in them with the folders in order follows a preview. It has to remove exactly the originals that the preview named, and change no other files but the named monthly ones and their ledgers.
