@@ -1,7 +1,7 @@
 # Notes
 
 ## Open questions
-1. **Is a ledger that has a header but no rows damage?** A statement says so, since it has no monthly file to agree with, though a run takes it for a month that hasn't closed. The command never writes one, so rows may have been lost from it. The alternative is to show the meter as silent or not closed.
+1. **Should `--meter` ever remove a delivery that also has another meter's rows?** Going by "as though the inbox had only its rows" it would, but that could lose the other meter's readings, so rule 1 wins and the file stays. It stays even if an earlier run archived those rows, until one run closes all of its months: one without `--meter`, or with each of its meters. The alternative is to read the other meters' ledgers, and remove it if they have its rows.
 
 ## Rules that must always hold
 1. No reading is lost. An original is removed only when every row in it has been read back from the archive, whatever crashes or arrives meanwhile.
@@ -17,6 +17,8 @@
 11. A meter is ready to bill only if its monthly file agrees with its ledger, and no inbox row would change a half hour's watt-hours. A statement's total is exactly those meters' sum.
 12. A correction's two totals differ by exactly the sum of its changes.
 13. A statement changes nothing.
+14. With `--meter`, no other meter's monthly file or ledger is made or changed.
+15. A chosen meter's monthly files, ledgers and state are just what they would be without `--meter`.
 
 ## Other rules
 - A higher revision settles a conflict. Two readings that disagree at revision 1 are both superseded by revision 2, and the month can close.
@@ -38,9 +40,12 @@
 - What might be a ledger in INBOX, but can't be read, stops the run with exit code 2. So does an unreadable `ledgers` or `ledgers/YYYY-MM` there.
 - A link in INBOX is never taken for a ledger or its folder, so it doesn't make INBOX look like an archive.
 - A half hour's first reading in a closed month is a change even if it's 0 Wh. A month that a conflict holds open shows no changes until that's settled.
+- A statement shows a ledger with a header but no rows as `damaged`, though a run takes it for a month that hasn't closed.
 - A statement compares a monthly file's readings, with their revisions, and not its bytes. They have to be in order of time, whatever the order of the ledger's rows.
 - A statement goes by the names in a month's folders, so a link or a folder that's named `METER.csv` lists that meter. In the statement's own month it's damage, as is a file that can't be read.
 - A file or a link in place of either month's folder, or of `ledgers`, counts as a folder that can't be listed.
 - Damage or a conflict in another month makes no difference to a statement, but any bad delivery gives it exit code 1.
+- With `--meter`, an original that stays for another meter's rows counts as left, and isn't an error. Its line names a chosen meter's month that's still open if there is one, or else the first of the other meters' months.
+- With `--meter`, a statement still exits with 2 if an archive folder for either month can't be listed.
 - In a file name that isn't UTF-8, such as one in Shift JIS, each bad byte is shown as U+FFFD, and is recorded in the ledger as U+10FE00 plus the byte.
 - The archive's files are for programs, so cells aren't escaped for spreadsheets.
