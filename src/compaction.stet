@@ -1,11 +1,11 @@
-// Takes every month that has rows in the inbox through a run.
+// Takes each of the chosen meters' months that has rows in the inbox through a run.
 import io
 import ./archive
 import ./calendar { Readiness, Schedule }
 import ./correction { Correction }
 import ./inbox { Original }
 import ./plan { Plan, plan_month }
-import ./readings { MeterMonth, Row }
+import ./readings { Choice, MeterMonth, Row }
 import ./resolution { Conflict, Totals }
 
 pub type State = closed(Totals, Correction?) | open | conflicted(List<Conflict>)
@@ -49,9 +49,10 @@ fn summarize(plan: Plan) -> Month {
 // A month that fails doesn't stop the others.
 fn settle_months(
   deliveries: io.Folder,
+  chosen: Choice,
   settle: fn(MeterMonth, [Row]) -> Month fails io.Error | archive.Damaged,
 ) -> Outcome {
-  inbox.Contents { originals, rows, problems, other_files } = inbox.scan(deliveries)
+  inbox.Contents { originals, rows, problems, other_files } = inbox.scan(deliveries, chosen)
   var outcome = Outcome { months: Map(), originals, problems, other_files }
   for key in rows.keys().sorted() {
     outcome.months[key] = settle(key, rows[key]) catch failure {
@@ -102,9 +103,10 @@ fn Outcome.clear_originals(
 pub fn preview(
   deliveries: io.Folder,
   monthly_files: read io.Folder?,
+  chosen: Choice,
   schedule: Schedule,
 ) -> Outcome {
-  var outcome = settle_months(deliveries, (key, delivered) => {
+  var outcome = settle_months(deliveries, chosen, (key, delivered) => {
     recorded = if monthly_files is some(folder) {
       archive.read_month(folder, key).entries
     } else {
@@ -118,9 +120,14 @@ pub fn preview(
   outcome
 }
 
-pub fn apply(deliveries: io.Folder, monthly_files: io.Folder, schedule: Schedule) -> Outcome {
+pub fn apply(
+  deliveries: io.Folder,
+  monthly_files: io.Folder,
+  chosen: Choice,
+  schedule: Schedule,
+) -> Outcome {
   var accounted = archive.Accounted.new()
-  var outcome = settle_months(deliveries, (key, delivered) => {
+  var outcome = settle_months(deliveries, chosen, (key, delivered) => {
     plan = plan_month(key, archive.read_month(monthly_files, key).entries, delivered, schedule)
     if plan.decision is :close(entries, _) {
       accounted.store(monthly_files, key, entries, delivered)

@@ -2,6 +2,7 @@
 import server/scenarios { CommandResult, main_host, run_command, write_file }
 
 pub const header = "meter,start,revision,wh\n"
+const ledger_header = "meter,start,revision,wh,fate,source,line\n"
 
 // With the usual waiting period, November is past it and December isn't.
 pub const compact = "in out --today 2027-01-07"
@@ -33,6 +34,21 @@ pub fn names_in(folder: Str) -> List<Text> {
     .keys()
     .filter_map(path => path.strip_prefix("{folder}/").map(name => Text(name)))
     .sorted()
+}
+
+pub fn run_unchanging(command: Str) -> CommandResult {
+  before = (all_files(), all_folders())
+  result = run_command(command)
+  expect (all_files(), all_folders()) == before
+  result
+}
+
+pub fn write_ledger(name: Str, rows: [Str]) {
+  write_file("out/ledgers/{name}.csv", "{ledger_header}{rows.join("\n")}\n")
+}
+
+pub fn write_monthly(name: Str, rows: [Str]) {
+  write_file("out/{name}.csv", "{header}{rows.join("\n")}\n")
 }
 
 fn listed(report: Str, label: Str) -> List<Text> {

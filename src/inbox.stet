@@ -1,7 +1,7 @@
 // The folder that the roofs deliver to.
 import io
 import ./archive { Accounted }
-import ./readings { MeterMonth, Row }
+import ./readings { Choice, MeterMonth, Row }
 
 // An original has this after its name while it's being cleared, more than once if that name is
 // taken. If a crash leaves it so, it's still a delivery, and its rows still go by the old name.
@@ -10,7 +10,7 @@ const set_aside_suffix = ".clearing"
 // Where the system can't say whether a file is open, an upload is over once it's this long idle.
 const upload_pause = 30m
 
-// A delivery as it was found, and the months that its rows belong to.
+// A delivery as it was found, and the months that its rows belong to, the chosen meters' first.
 pub data Original { name: Text, modified: Moment, months: List<MeterMonth> }
 
 pub data Contents {
@@ -56,32 +56,42 @@ spec fn has_row(rows: Map<MeterMonth, List<Row>>, row: Row) -> Bool {
   rows.get(row.reading.meter_month()) is some(month) and month.has(row)
 }
 
-// Splits a delivery's rows among their months.
-fn Contents.add(edit self, file: io.Entry, take rows: List<Row>) {
+// Splits the chosen meters' rows among their months. A delivery that has none is passed over.
+fn Contents.add(edit self, file: io.Entry, take rows: List<Row>, chosen: Choice) {
   claim if is_sorted_into_months(old @rows) { is_sorted_into_months(@rows) }
   claim every row: Row {
-    has_row(@rows, row) == (has_row(old @rows, row) or (old rows).has(row))
+    has_row(@rows, row)
+      == (has_row(old @rows, row) or (chosen.has(row.reading.meter) and (old rows).has(row)))
   }
 
-  var months = Set<MeterMonth>()
+  var ours = Set<MeterMonth>(), others = Set<MeterMonth>()
   for row in take rows {
     key = row.reading.meter_month()
-    months.add(key)
-    @rows.get_or_insert(key, []).push(row)
+    if chosen.has(key.meter) {
+      ours.add(key)
+      @rows.get_or_insert(key, []).push(row)
+    } else {
+      others.add(key)
+    }
   }
 
-  modified = file.stat.modified.moment()
-  @originals.push(Original { name: file.name, modified, months: months.keys().sorted() })
+  if ours.is_empty() { return }
+
+  // Another meter's month won't close in this run, so it keeps the file, and its rows aren't lost.
+  months = ours.keys().sorted() + others.keys().sorted()
+  @originals.push(Original { name: file.name, modified: file.stat.modified.moment(), months })
 }
 
 // Reads every delivery in the folder and below it. One that can't be read gives no rows at all.
-pub fn scan(folder: io.Folder) -> Contents {
+pub fn scan(folder: io.Folder, chosen: Choice) -> Contents {
   claim if succeeds { is_sorted_into_months(result.rows) }
 
-  // The months have the rows of the deliveries that were read whole, and no others.
+  // The months have the chosen meters' rows from the deliveries that were read whole, and no
+  // others.
   claim if succeeds {
     every row: Row {
-      has_row(result.rows, row) == any read_rows(_, _) returned rows { rows.has(row) }
+      has_row(result.rows, row)
+        == (chosen.has(row.reading.meter) and any read_rows(_, _) returned rows { rows.has(row) })
     }
   }
 
@@ -106,7 +116,7 @@ pub fn scan(folder: io.Folder) -> Contents {
       continue
     }
 
-    contents.add(entry, rows)
+    contents.add(entry, rows, chosen)
   }
 
   contents

@@ -14,7 +14,7 @@ fn inbox_with(files: [(Str, Str)]) -> io.Folder {
 
 test "a delivery is split by meter, and at midnight in Japan" {
   text = "{one_row}a,2026-11-30T15:00:00Z,1,6\nb,2026-11-30T14:30:00Z,1,7\n"
-  contents = scan(inbox_with([("x/y/1.csv", text), ("2.CSV", one_row)]))
+  contents = scan(inbox_with([("x/y/1.csv", text), ("2.CSV", one_row)]), :all)
   expect contents.originals.map(original => (original.name, original.months.size))
     == [("2.CSV", 1), ("x/y/1.csv", 3)]
   expect contents.rows.map(
@@ -31,7 +31,7 @@ test "hidden files, links and other kinds of file aren't deliveries" {
   ])
 
   file_details.make_symlink("4.csv.part", "inbox/5.csv")
-  expect scan(folder) == Contents { other_files: 4 }
+  expect scan(folder, :all) == Contents { other_files: 4 }
 }
 
 test "what can't be read is reported, and the rest is still read" {
@@ -44,7 +44,7 @@ test "what can't be read is reported, and the rest is still read" {
 
   file_details.chmod("inbox/denied.csv", 0)
   file_details.chmod("inbox/locked", 0)
-  contents = scan(folder)
+  contents = scan(folder, :all)
   expect contents.originals.map(original => original.name) == ["good.csv"]
   expect contents.rows.values().map(rows => rows.size) == [1]
   expect contents.problems.map(problem => Text(problem.cut(':').0))
@@ -54,7 +54,7 @@ test "what can't be read is reported, and the rest is still read" {
 test "an original is cleared only if it still has just the rows that were accounted for" {
   folder = inbox_with([("1.csv", one_row)])
   rows = read_rows(folder, "1.csv")
-  original = scan(folder).originals[0]
+  original = scan(folder, :all).originals[0]
   var accounted = Accounted.new()
   expect clear(folder, original, accounted) == :changed
 
@@ -92,7 +92,7 @@ test "where the system can't say, a file that changed within 30 minutes of now i
   modified = FileTime.of(Clock.now() - age)
   file_details.set_times("inbox/1.csv", modified, modified)
   Fs.user = 1000
-  original = scan(folder).originals[0]
+  original = scan(folder, :all).originals[0]
   changes = Fs.changes_tried
   expected: Clearance = if is_recent { :may_be_uploading } else { :removed }
   expect foresee(folder, original) == expected and clear(folder, original, accounted) == expected

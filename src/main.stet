@@ -1,4 +1,4 @@
-// meter-compact INBOX ARCHIVE [--apply | --statement YYYY-MM]
+// meter-compact INBOX ARCHIVE [--apply | --statement YYYY-MM] [--meter ID]...
 //
 // Exits with 1 if something needs a person's attention, and with 2 if it couldn't start.
 import cli
@@ -10,6 +10,7 @@ import ./calendar { Schedule }
 import ./compaction { Outcome }
 import ./inbox
 import ./plan
+import ./readings { Choice, Meter }
 import ./report
 import ./statement { Statement }
 
@@ -57,7 +58,7 @@ spec fn was_seen_idle(folder: io.Folder, name: Str) -> Bool {
 }
 
 // No folder is taken for the inbox, and no archive is made, until a search has found no ledger.
-claim before inbox.scan(folder) {
+claim before inbox.scan(folder, _) {
   last archive.find_ledger(searched) returned none and searched.name == folder.name
 }
 
@@ -95,6 +96,7 @@ data Options {
   archive: cli.File,
   apply: Bool,                 // make the changes, which are otherwise only previewed
   statement: time.YearMonth?,  // only say what this month can be billed for
+  meters: List<Meter>,         // deal only with this meter
   wait_days: Size = 7,         // how long an incomplete month stays open after its last day
   today: time.Date?,           // act as on this date in Japan
   brief: Bool,                 // don't list the originals, the changes or the gaps
@@ -104,6 +106,7 @@ Options is cli.Cli {
   inbox as "INBOX",
   archive as "ARCHIVE",
   statement as "--statement YYYY-MM",
+  meters as "--meter ID",
   wait_days as "--wait-days DAYS",
   today as "--today YYYY-MM-DD"
 }
@@ -140,13 +143,13 @@ fn read_folders(
   look(deliveries, monthly_files)
 }
 
-fn apply(inbox_path: Path, archive_path: Path, schedule: Schedule) -> Outcome {
+fn apply(inbox_path: Path, archive_path: Path, chosen: Choice, schedule: Schedule) -> Outcome {
   deliveries = io.Folder.open_to_edit(inbox_path)
   _inbox_lock = lock(deliveries, shared: false)
   refuse_archive(deliveries)
   monthly_files = io.Folder.open_or_create(archive_path)
   _archive_lock = lock(monthly_files, shared: false)
-  compaction.apply(deliveries, monthly_files, schedule)
+  compaction.apply(deliveries, monthly_files, chosen, schedule)
 }
 
 fn run(options: Options) -> Findings {
@@ -171,10 +174,14 @@ fn run(options: Options) -> Findings {
 
   today = options.today else calendar.today(Clock.now()) else fail Refusal.impossible_clock
   schedule = Schedule { today, wait_days: options.wait_days }
-  if options.apply { return :outcome(apply(inbox_path, archive_path, schedule)) }
+  chosen: Choice = if options.meters.is_empty() { :all } else { :only(Set.of(options.meters)) }
+  if options.apply {
+    return :outcome(apply(inbox_path, archive_path, chosen, schedule))
+  }
+
   read_folders(inbox_path, archive_path, (deliveries, monthly_files) => match options.statement {
     some(month) => :statement(statement.prepare(deliveries, monthly_files, month, today))
-    none => :outcome(compaction.preview(deliveries, monthly_files, schedule))
+    none => :outcome(compaction.preview(deliveries, monthly_files, chosen, schedule))
   })
 }
 

@@ -9,7 +9,7 @@ const meter_characters = ascii_set_where(c => c is 'a'..='z' | 'A'..='Z' | '0'..
 const max_meter_size = 244
 
 // A meter's id becomes a file's name, so it has only characters that are safe there.
-pub type Meter = Text where is_meter_id(it)
+pub type Meter = Text where is_meter_id(it), "has to be 1 to 244 of A-Z, a-z, 0-9, - and _"
 pub type Count = Int where it >= 0
 
 pub data Reading { meter: Meter, start: HalfHour, revision: Count, wh: Count }
@@ -20,6 +20,16 @@ pub data Row { reading: Reading, source: Text, line: Size }
 // One meter's month, which closes on its own and has one monthly file.
 pub data MeterMonth { month: YearMonth, meter: Meter }
 pub MeterMonth is Ordered
+
+// The meters that a run deals with.
+pub type Choice = all | only(Set<Meter>)
+
+pub fn Choice.has(self, meter: Meter) -> Bool {
+  match self {
+    :all => true
+    :only(meters) => meters.has(meter)
+  }
+}
 
 pub data Malformed { line: Size, problem: Text }
 

@@ -183,7 +183,7 @@ pub fn prepare(
     }
   }
 
-  contents = inbox.scan(deliveries)
+  contents = inbox.scan(deliveries, :all)
   var statement = Statement { month, meters: Map(), problems: contents.problems }
   for meter in list_meters(contents, monthly_files, month) {
     key = MeterMonth { month, meter }

@@ -1,28 +1,12 @@
 // These tests run the real main on a simulated machine.
 import file_details
 import server/scenarios { CommandResult, main_host, run_command, write_file }
-import ./helpers { all_files, all_folders, deliver, header }
+import ./helpers { deliver, run_unchanging, write_ledger, write_monthly }
 import ./main
 
 const november = "in out --statement 2026-11 --today 2026-12-10"
-const ledger_header = "meter,start,revision,wh,fate,source,line\n"
 
 fn with_tool(scene: fn()) { scenarios.run(main.main, autostart: false, scene) }
-
-fn run_unchanging(command: Str) -> CommandResult {
-  before = (all_files(), all_folders())
-  result = run_command(command)
-  expect (all_files(), all_folders()) == before
-  result
-}
-
-fn write_ledger(name: Str, rows: [Str]) {
-  write_file("out/ledgers/{name}.csv", "{ledger_header}{rows.join("\n")}\n")
-}
-
-fn write_monthly(name: Str, rows: [Str]) {
-  write_file("out/{name}.csv", "{header}{rows.join("\n")}\n")
-}
 
 // Gives a month both of its files. The rows have to be in order, and all to be kept.
 fn write_month(name: Str, rows: [Str]) {

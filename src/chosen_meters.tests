@@ -1,0 +1,207 @@
+// These tests run the real main with --meter, on a simulated machine.
+import server/scenarios { CommandResult, read_file, run_command, write_file }
+import ./helpers {
+  all_files, all_folders, deliver, header, names_in, preview_and_apply, run_unchanging,
+  write_ledger, write_monthly,
+}
+import ./main
+
+const command = "in out --today 2026-12-10"
+const noon = "2026-11-30T12:00:00+09:00"
+
+fn with_tool(scene: fn()) { scenarios.run(main.main, autostart: false, scene) }
+
+// roof-1 has a correction, roof-17 has a reading, and roof-18 has a conflict.
+fn deliver_three_roofs() {
+  deliver("noon.csv", ["roof-1,{noon},1,1000"])
+  deliver("fixed.csv", ["roof-1,{noon},2,1200"])
+  deliver("night.csv", [
+    "roof-1,2026-11-30T23:30:00+09:00,1,5", "roof-1,2026-12-01T00:00:00+09:00,1,0",
+  ])
+  deliver("other.csv", ["roof-17,{noon},1,700"])
+  deliver("x.csv", ["roof-18,{noon},1,300"])
+  deliver("y.csv", ["roof-18,{noon},1,310"])
+  write_file("in/readme.txt", "Deliveries go here.\n")
+}
+
+test "a run lists, closes and counts only the chosen meter's months" with scenarios {
+  with_tool(() => {
+    deliver_three_roofs()
+    preview = """
+      roof-1 2026-11: would close, past its waiting period (2 of 1,440 half hours)
+        monthly file  2026-11/roof-1.csv
+        kept          2 rows, 1,205 Wh
+        repeated      0 rows, 0 Wh
+        superseded    1 row, 1,000 Wh
+        replaces      fixed.csv
+        leaves        night.csv, until roof-1 2026-12 closes
+        replaces      noon.csv
+      roof-1 2026-12: open, the month isn't over (1 of 1,488 half hours)
+      Ignored 1 other file in the inbox.
+      Would close 1 month, remove 2 originals and leave 1.
+      Nothing was changed. To go ahead, add --apply.
+
+      """
+
+    expect run_unchanging("{command} --meter roof-1") == CommandResult { stdout: preview }
+
+    applied = """
+      roof-1 2026-11: closed, past its waiting period (2 of 1,440 half hours)
+        monthly file  2026-11/roof-1.csv
+        kept          2 rows, 1,205 Wh
+        repeated      0 rows, 0 Wh
+        superseded    1 row, 1,000 Wh
+      roof-1 2026-12: open, the month isn't over (1 of 1,488 half hours)
+      Ignored 1 other file in the inbox.
+      Closed 1 month, removed 2 originals and left 1.
+
+      """
+
+    expect run_command("{command} --meter roof-1 --apply --brief")
+      == CommandResult { stdout: applied }
+    expect names_in("in") == ["night.csv", "other.csv", "readme.txt", "x.csv", "y.csv"]
+    expect names_in("out") == ["2026-11/roof-1.csv", "ledgers/2026-11/roof-1.csv"]
+  })
+}
+
+// Each has a late row or a correction. roof-20's monthly file doesn't agree with its ledger.
+fn set_up_four_closed_roofs() {
+  for (roof, wh) in [("roof-17", 1200), ("roof-18", 700), ("roof-19", 400), ("roof-20", 50)] {
+    write_monthly("2026-11/{roof}", ["{roof},{noon},1,{wh}"])
+    write_ledger("2026-11/{roof}", ["{roof},{noon},1,{wh},kept,old.csv,2"])
+  }
+
+  write_monthly("2026-11/roof-20", ["roof-20,{noon},1,55"])
+  deliver("fix-17.csv", ["roof-17,{noon},2,100"])
+  deliver("fix-18.csv", ["roof-18,{noon},2,70"])
+  deliver("late-19.csv", ["roof-19,2026-11-30T12:30:00+09:00,1,40"])
+  deliver("fix-20.csv", ["roof-20,{noon},2,60"])
+}
+
+test "two meters' corrections are merged, and the others' bills stay as they are" with scenarios {
+  with_tool(() => {
+    set_up_four_closed_roofs()
+    before = all_files()
+    stdout = """
+      roof-17 2026-11: closed, past its waiting period (1 of 1,440 half hours)
+        monthly file  2026-11/roof-17.csv
+        kept          1 row, 100 Wh
+        repeated      0 rows, 0 Wh
+        superseded    1 row, 1,200 Wh
+        correction    from 1,200 Wh to 100 Wh
+        changes       2026-11-30T12:00:00+09:00 from 1,200 Wh to 100 Wh
+        replaces      fix-17.csv
+      roof-19 2026-11: closed, past its waiting period (2 of 1,440 half hours)
+        monthly file  2026-11/roof-19.csv
+        kept          2 rows, 440 Wh
+        repeated      0 rows, 0 Wh
+        superseded    0 rows, 0 Wh
+        correction    from 400 Wh to 440 Wh
+        changes       2026-11-30T12:30:00+09:00 from no reading to 40 Wh
+        replaces      late-19.csv
+      Closed 2 months, removed 2 originals and left 0.
+
+      """
+
+    expect run_command("{command} --meter roof-19 --meter roof-17 --apply")
+      == CommandResult { stdout }
+    after = all_files()
+    for path, contents in before {
+      if path.ends_with("18.csv") or path.ends_with("20.csv") { expect after.get(path) == contents }
+    }
+  })
+}
+
+const nothing_to_do = """
+  Would close 0 months, remove 0 originals and leave 0.
+  Nothing was changed. To go ahead, add --apply.
+
+  """
+
+test "a meter with no rows isn't listed, but anyone's bad delivery is reported" with scenarios {
+  id = each("roof-99", "roof-1", "Roof-17", "roof-170")
+  with_tool(() => {
+    set_up_four_closed_roofs()
+    expect preview_and_apply("{command} --meter {id}") == CommandResult { stdout: nothing_to_do }
+
+    deliver("broken.csv", ["roof-18,{noon},3,lots"])
+    stderr =
+      "meter-compact: in/broken.csv: line 2: wh has to be a whole number from 0 to 2^63 - 1\n"
+    expect preview_and_apply("{command} --meter {id}")
+      == CommandResult { exit_code: 1, stdout: nothing_to_do, stderr }
+  })
+}
+
+test "an original that has another meter's rows stays, until one run closes both" with scenarios {
+  with_tool(() => {
+    deliver("site.csv", ["a,{noon},1,7", "b,{noon},1,8"])
+    stdout = """
+      b 2026-11: would close, past its waiting period (1 of 1,440 half hours)
+        monthly file  2026-11/b.csv
+        kept          1 row, 8 Wh
+        repeated      0 rows, 0 Wh
+        superseded    0 rows, 0 Wh
+        leaves        site.csv, until a 2026-11 closes
+      Would close 1 month, remove 0 originals and leave 1.
+      Nothing was changed. To go ahead, add --apply.
+
+      """
+
+    expect preview_and_apply("{command} --meter b") == CommandResult { stdout }
+    expect preview_and_apply("{command} --meter a").exit_code == 0
+    expect names_in("in") == ["site.csv"]
+
+    expect preview_and_apply("{command} --meter a --meter b").exit_code == 0
+    expect names_in("in").is_empty()
+    expect read_file("out/ledgers/2026-11/b.csv")
+      == "meter,start,revision,wh,fate,source,line\nb,{noon},1,8,kept,site.csv,3\n"
+  })
+}
+
+test "if its own meter's month keeps it too, that's the one that's named" with scenarios {
+  with_tool(() => {
+    deliver("site.csv", ["a,{noon},1,7", "b,{noon},1,8", "b,2026-12-01T00:00:00+09:00,1,0"])
+    expect preview_and_apply("{command} --meter b").stdout
+      .contains("  leaves        site.csv, until b 2026-12 closes\n")
+  })
+}
+
+test "an ID that no delivery could have is refused, and nothing is changed" with scenarios {
+  mode = each("", " --apply", " --statement 2026-11")
+  with_tool(() => {
+    deliver_three_roofs()
+    for id in [
+      "roof 17",
+      "",
+      "roof-1,roof-17",
+      "../roof-1",
+      "roof-1.csv",
+      "屋根",
+      "m".repeat(245),
+    ] {
+      result = run_unchanging("{command} --meter roof-18 --meter '{id}'{mode}")
+      expect result.exit_code == 2 and result.stdout.is_empty()
+      expect result.stderr.contains("--meter")
+    }
+  })
+}
+
+test "any ID that a delivery could have can be chosen" with scenarios {
+  id = each(Text("-north"), "_", "7", "m".repeat(244))
+  with_tool(() => {
+    deliver("1.csv", ["{id},{noon},1,7"])
+    expect preview_and_apply("{command} --meter={id}").exit_code == 0
+    expect read_file("out/2026-11/{id}.csv") == "{header}{id},{noon},1,7\n"
+  })
+}
+
+test "the same folders are refused, even if the ledger is another meter's" with scenarios {
+  mode = each("", " --apply", " --statement 2026-11")
+  with_tool(() => {
+    set_up_four_closed_roofs()
+    for folders in ["out in", "in in/out", "nowhere out", "in out/2026-11/roof-17.csv"] {
+      refusal = run_unchanging("{folders}{mode}")
+      expect refusal.exit_code == 2 and run_unchanging("{folders}{mode} --meter a") == refusal
+    }
+  })
+}
