@@ -1,7 +1,7 @@
 // These tests run the real main with --meter, on a simulated machine.
 import server/scenarios { CommandResult, read_file, run_command, write_file }
 import ./helpers {
-  all_files, all_folders, deliver, header, names_in, preview_and_apply, run_unchanging,
+  all_files, deliver, header, ledger_header, names_in, preview_and_apply, run_unchanging,
   write_ledger, write_monthly,
 }
 import ./main
@@ -108,6 +108,65 @@ test "two meters' corrections are merged, and the others' bills stay as they are
     after = all_files()
     for path, contents in before {
       if path.ends_with("18.csv") or path.ends_with("20.csv") { expect after.get(path) == contents }
+    }
+  })
+}
+
+const statement = "in out --today 2026-12-10 --statement 2026-11"
+
+test "a statement lists just the meters given, even one that was never heard from" with scenarios {
+  with_tool(() => {
+    deliver_three_roofs()
+    expect run_command("{command} --meter roof-1 --apply").exit_code == 0
+    everyone = """
+      roof-1 2026-11: ready to bill, 1,205 Wh (2 of 1,440 half hours)
+      roof-17 2026-11: not closed, 700 Wh so far (1 of 1,440 half hours)
+      roof-18 2026-11: held open by 1 conflict (1 of 1,440 half hours)
+        2026-11-30T12:00:00+09:00 revision 1: 300 Wh in x.csv line 2, but 310 Wh in y.csv line 2
+      Ready to bill: 1 meter, 1,205 Wh. Not ready: 2 meters.
+
+      """
+
+    expect run_unchanging("{statement} --brief") == CommandResult { exit_code: 1, stdout: everyone }
+
+    stdout = """
+      Roof-1 2026-11: silent (0 of 1,440 half hours)
+        missing       2026-11-01T00:00:00+09:00 to 2026-11-30T23:30:00+09:00 (1,440 half hours)
+      roof-1 2026-11: ready to bill, 1,205 Wh (2 of 1,440 half hours)
+        missing       2026-11-01T00:00:00+09:00 to 2026-11-30T11:30:00+09:00 (1,416 half hours)
+        missing       2026-11-30T12:30:00+09:00 to 2026-11-30T23:00:00+09:00 (22 half hours)
+      Ready to bill: 1 meter, 1,205 Wh. Not ready: 1 meter.
+
+      """
+
+    expect run_unchanging("{statement} --meter roof-1 --meter Roof-1 --meter roof-1")
+      == CommandResult { stdout }
+  })
+}
+
+test "a statement reports a chosen meter's damage, and no other's" with scenarios {
+  with_tool(() => {
+    set_up_four_closed_roofs()
+    expect run_command("{command} --meter roof-19 --meter roof-17 --apply").exit_code == 0
+    stdout = """
+      roof-17 2026-11: ready to bill, 100 Wh (1 of 1,440 half hours)
+      roof-18 2026-11: correction waiting (1 of 1,440 half hours)
+        correction    from 700 Wh to 70 Wh
+      Ready to bill: 1 meter, 100 Wh. Not ready: 1 meter.
+
+      """
+
+    expect run_unchanging("{statement} --brief --meter roof-18 --meter roof-17")
+      == CommandResult { stdout }
+
+    // A ledger that has a header but no rows is damage too.
+    write_file("out/ledgers/2026-11/roof-21.csv", ledger_header)
+    for id in ["roof-20", "roof-21"] {
+      result = run_unchanging("{statement} --meter {id}")
+      expect result.exit_code == 1 and result.stderr.lines().size == 1
+      expect result.stderr.contains("out/2026-11/{id}.csv: ")
+      expect result.stdout
+        == "{id} 2026-11: damaged\nReady to bill: 0 meters, 0 Wh. Not ready: 1 meter.\n"
     }
   })
 }

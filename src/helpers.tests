@@ -2,7 +2,7 @@
 import server/scenarios { CommandResult, main_host, run_command, write_file }
 
 pub const header = "meter,start,revision,wh\n"
-const ledger_header = "meter,start,revision,wh,fate,source,line\n"
+pub const ledger_header = "meter,start,revision,wh,fate,source,line\n"
 
 // With the usual waiting period, November is past it and December isn't.
 pub const compact = "in out --today 2027-01-07"

@@ -180,7 +180,7 @@ fn run(options: Options) -> Findings {
   }
 
   read_folders(inbox_path, archive_path, (deliveries, monthly_files) => match options.statement {
-    some(month) => :statement(statement.prepare(deliveries, monthly_files, month, today))
+    some(month) => :statement(statement.prepare(deliveries, monthly_files, chosen, month, today))
     none => :outcome(compaction.preview(deliveries, monthly_files, chosen, schedule))
   })
 }

@@ -6,7 +6,7 @@ import ./correction { Correction }
 import ./coverage { Gap }
 import ./inbox
 import ./plan
-import ./readings { Meter, MeterMonth, Row, all_belong_to }
+import ./readings { Choice, Meter, MeterMonth, Row, all_belong_to }
 import ./resolution { Conflict, Entry }
 
 // A month is in the first of these states that applies.
@@ -145,10 +145,12 @@ fn review_meter(
   review_month(key, recorded, contents.rows.get(key) else [], today)
 }
 
-// The month before counts too, so that a roof which has fallen silent is noticed.
+// The month before counts too, so that a roof which has fallen silent is noticed. The archive's
+// folders are listed whichever meters are chosen, since one that can't be stops the statement.
 fn list_meters(
   contents: inbox.Contents,
   monthly_files: read io.Folder?,
+  chosen: Choice,
   month: YearMonth,
 ) -> List<Meter> {
   months = (month.plus_months(-1) else month).through(month)
@@ -158,13 +160,17 @@ fn list_meters(
     for listed in months { meters.add_all(archive.meters_in(folder, listed)) }
   }
 
-  meters.keys().sorted()
+  match chosen {
+    :all => meters.keys().sorted()
+    :only(given) => given.keys().sorted()
+  }
 }
 
 // `monthly_files` is none if there's no archive yet.
 pub fn prepare(
   deliveries: io.Folder,
   monthly_files: read io.Folder?,
+  chosen: Choice,
   month: YearMonth,
   today: Date,
 ) -> Statement {
@@ -183,9 +189,9 @@ pub fn prepare(
     }
   }
 
-  contents = inbox.scan(deliveries, :all)
+  contents = inbox.scan(deliveries, chosen)
   var statement = Statement { month, meters: Map(), problems: contents.problems }
-  for meter in list_meters(contents, monthly_files, month) {
+  for meter in list_meters(contents, monthly_files, chosen, month) {
     key = MeterMonth { month, meter }
     statement.meters[meter] = review_meter(contents, monthly_files, key, today) catch failure {
       reason = match failure {

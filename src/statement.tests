@@ -269,8 +269,10 @@ test "a folder of either month that can't be listed stops the statement" with sc
       file_details.chmod(archive.inside(folder) else panic("it's a plain path"), 0)
     })
 
-    expect run_unchanging(november)
-      == CommandResult { exit_code: 2, stderr: "meter-compact: out/{folder}: access is denied\n" }
+    stderr = "meter-compact: out/{folder}: access is denied\n"
+    for option in ["", " --meter roof-17", " --meter roof-99"] {
+      expect run_unchanging("{november}{option}") == CommandResult { exit_code: 2, stderr }
+    }
   })
 }
 
