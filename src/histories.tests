@@ -5,7 +5,7 @@ import system { FileTime }
 import server/scenarios { CommandResult, main_host, read_file, run_command, write_file }
 import ./helpers { as_another_user, header, names_in, preview_and_apply }
 import ./main
-import ./model { Age, Day, File, Model, Month, Reading, Roof, Value, Wait }
+import ./model { Age, Choice, Day, File, Model, Month, Reading, Roof, Value, Wait }
 
 // Each follows a good row, which then mustn't count.
 table Flaw   | ending: Str {
@@ -22,7 +22,8 @@ type Step =
   | set_aside(file: File)  // as a run that's killed may leave it
   | touch(file: File, Age)
   | wait_an_hour
-  | switch_user  // between the files' owner and someone who can't be told whether they're open
+  | switch_user     // between the files' owner and someone who can't be told whether they're open
+  | choose(Choice)  // for the commands that follow
   | preview(Day, Wait)
   | apply(Day, Wait)
   | statement(Month, Day, Wait)
@@ -64,7 +65,9 @@ fn as_current_user(model: Model, run: fn() -> CommandResult) -> CommandResult {
   if model.can_say { run() } else { as_another_user(run) }
 }
 
-fn command(day: Day, wait: Wait) -> Text { "in out --today {day.date}{wait.option}" }
+fn command(model: Model, day: Day, wait: Wait) -> Text {
+  "in out --today {day.date}{wait.option}{model.choice.option}"
+}
 
 fn expect_same_preview(result: CommandResult, model: Model, day: Day, wait: Wait) {
   expect result.stdout.lines().map(line => Text(line)) == model.preview(day, wait)
@@ -95,20 +98,23 @@ fn take_step(edit model: Model, step: Step) {
       scenarios.wait(1h)
     }
     :switch_user => model.can_say = not model.can_say
+    :choose(choice) => model.choice = choice
     :preview(day, wait) => {
-      result = as_current_user(model, () => run_command(command(day, wait)))
+      result = as_current_user(model, () => run_command(command(model, day, wait)))
       expect_same_preview(result, model, day, wait)
       expect_same_files(model)
     }
     :apply(day, wait) => {
-      result = as_current_user(model, () => preview_and_apply(command(day, wait)))
+      result = as_current_user(model, () => preview_and_apply(command(model, day, wait)))
       expect_same_preview(result, model, day, wait)
       model.apply(day, wait)
       expect_same_files(model)
     }
     :statement(month, day, wait) => {
-      result =
-        as_current_user(model, () => run_command("{command(day, wait)} --statement {month.text}"))
+      result = as_current_user(
+        model,
+        () => run_command("{command(model, day, wait)} --statement {month.text}"),
+      )
       (lines, exit_code) = model.statement(month, day)
       expect result.stdout.lines().map(line => Text(line)) == lines
         and result.exit_code == exit_code
@@ -143,7 +149,7 @@ fn check_history(first: [Reading], steps: [Step]) {
 
 test "any history of deliveries and runs matches a simple model" (steps: List<Step>)
     with scenarios {
-  check_history([], steps + [:apply(:january_8, :usual)])
+  check_history([], steps + [:choose(:no_option), :apply(:january_8, :usual)])
 }
 
 test "so does a history in which leftovers take all the room in a name" with scenarios {
@@ -197,6 +203,28 @@ test "so does a statement of a closed month, whatever has arrived since" (
       statement,
     ],
   )
+}
+
+test "so does a history that deals with one roof at a time, and then with all" (
+  closed: (Value, Value),
+  late: (Value, Value, Value),
+  file: File,
+  choices: (Choice, Choice),
+  month: Month,
+  day: Day,
+) with scenarios {
+  var steps: List<Step> = [
+    :deliver_two(:a, closed.0, closed.1),
+    :apply(:december_8, :usual),
+    :deliver(:b, late.0),
+    :deliver_two(file, late.1, late.2),
+  ]
+
+  for choice in [choices.0, choices.1, :no_option] {
+    steps.extend([:choose(choice), :statement(month, day, :usual), :apply(day, :usual)])
+  }
+
+  check_history([], steps)
 }
 
 // The east roof's November, apart from its last half hour.

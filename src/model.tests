@@ -37,6 +37,13 @@ pub table Wait | option: Str       | days: Int {
   long         | " --wait-days 31" | 31
 }
 
+pub table Choice | option: Str {
+  no_option      | ""
+  east           | " --meter east"
+  west           | " --meter west"
+  both           | " --meter west --meter east --meter west"
+}
+
 const max_name_bytes = 255
 
 // The long name has room for one `.clearing`, and no more.
@@ -80,6 +87,7 @@ pub type Model {
   inbox: Map<Text, Delivery> = Map(),
   ages: Map<Text, Int> = Map(),
   pub can_say: Bool = true,
+  pub choice: Choice = :no_option,
   recorded: Map<(Month, Roof), List<Line>> = Map(),
 }
 
@@ -151,11 +159,26 @@ fn Model.review(self, month: Month, roof: Roof) -> Review {
   Review { month, roof, recorded, lines, originals }
 }
 
-// Returns the months that have a row in the inbox.
-fn Model.reviews(self) -> List<Review> {
+fn Model.chosen(self) -> List<Roof> {
+  match @choice {
+    :no_option | :both => [:east, :west]
+    :east => [:east]
+    :west => [:west]
+  }
+}
+
+// Returns these roofs' months that have a row in the inbox.
+fn Model.reviews_of(self, roofs: [Roof]) -> List<Review> {
   Month.all
-    .flat_map(month => Roof.all.map(roof => @review(month, roof)))
+    .flat_map(month => roofs.map(roof => @review(month, roof)))
     .filter(review => not review.originals.is_empty())
+}
+
+fn Model.reviews(self) -> List<Review> { @reviews_of(@chosen()) }
+
+// A run doesn't account for these months' rows, so their originals have to stay.
+fn Model.passed_over(self) -> List<Review> {
+  @reviews_of(Roof.all.filter(roof => not @chosen().has(roof)))
 }
 
 // Pairs each line with the one that counts for its half hour.
@@ -201,6 +224,7 @@ pub fn Model.stuck_names(self, day: Day, wait: Wait) -> List<Text> {
     @set_aside_name(name) is none
       and @inbox[name] is :good(_)
       and @reviews().all(review => review.closes(day, wait) or not review.originals.has(name))
+      and @passed_over().all(review => not review.originals.has(name))
   })
 }
 
@@ -212,6 +236,7 @@ pub fn Model.exit_code(self, day: Day, wait: Wait) -> Int {
 pub fn Model.apply(edit self, day: Day, wait: Wait) {
   var staying = @bad_names() + @stuck_names(day, wait)
   staying.extend(@inbox_names().filter(name => @may_be_uploading(name)))
+  staying.extend(@passed_over().flat_map(review => review.originals))
   for review in @reviews() {
     if review.closes(day, wait) {
       @recorded[(review.month, review.roof)] = review.lines
@@ -315,7 +340,7 @@ fn Review.description(self, day: Day, wait: Wait) -> List<Text> {
 // Returns the lines that a preview should print.
 pub fn Model.preview(self, day: Day, wait: Wait) -> List<Text> {
   closing = @reviews().filter(review => review.closes(day, wait))
-  open = @reviews().filter(review => not review.closes(day, wait))
+  open = @reviews().filter(review => not review.closes(day, wait)) + @passed_over()
   var lines = List<Text>(), replaced = Set<Text>()
   for review in @reviews() {
     lines.extend(review.description(day, wait))
@@ -334,7 +359,7 @@ pub fn Model.preview(self, day: Day, wait: Wait) -> List<Text> {
     }
   }
 
-  staying = @inbox.size - @bad_names().size - replaced.size
+  staying = Set.of(@reviews().flat_map(review => review.originals)).size - replaced.size
   (months, originals) = (closing.size.with_noun("month"), replaced.size.with_noun("original"))
   lines.push("Would close {months}, remove {originals} and leave {staying}.")
   lines.push("Nothing was changed. To go ahead, add --apply.")
@@ -366,11 +391,12 @@ fn Review.gaps(self, day: Day) -> List<Text> {
 pub fn Model.statement(self, month: Month, day: Day) -> (List<Text>, Int) {
   var lines = List<Text>(), bills = List<Int>(), listed = 0
   var needs_attention = not @bad_names().is_empty()
-  for roof in Roof.all {
+  for roof in @chosen() {
     review = @review(month, roof)
 
     // November is the month before December, and no roof has a row in October.
-    if review.lines.is_empty() and @review(:november, roof).lines.is_empty() { continue }
+    is_unknown = review.lines.is_empty() and @review(:november, roof).lines.is_empty()
+    if is_unknown and @choice is :no_option { continue }
     listed += 1
     var details = List<Text>()
     state = if review.is_held() {
