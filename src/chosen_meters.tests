@@ -1,5 +1,5 @@
 // These tests run the real main with --meter, on a simulated machine.
-import server/scenarios { CommandResult, read_file, run_command, write_file }
+import server/scenarios { CommandResult, check_concurrent, read_file, run_command, write_file }
 import ./helpers {
   all_files, deliver, header, ledger_header, names_in, preview_and_apply, run_unchanging,
   write_ledger, write_monthly,
@@ -262,5 +262,41 @@ test "the same folders are refused, even if the ledger is another meter's" with 
       refusal = run_unchanging("{folders}{mode}")
       expect refusal.exit_code == 2 and run_unchanging("{folders}{mode} --meter a") == refusal
     }
+  })
+}
+
+// Each meter has a delivery of its own, and a row in one that they share.
+fn deliver_site() {
+  deliver("a.csv", ["a,{noon},1,1"])
+  deliver("b.csv", ["b,{noon},1,2"])
+  deliver("site.csv", ["a,{noon},2,7", "b,{noon},2,8"])
+}
+
+test "whatever interrupts a run, the other meter's files are left as they were" with scenarios {
+  with_tool(() => {
+    write_monthly("2026-11/b", ["b,{noon},0,5"])
+    write_ledger("2026-11/b", ["b,{noon},0,5,kept,old.csv,2"])
+    deliver_site()
+    before = all_files()
+    simulate(() => { _ = run_command("{command} --meter a --apply") })
+    expect run_command("{command} --meter a --apply").exit_code == 0
+    scenarios.power_loss()
+
+    var expected = copy before
+    _ = expected.swap_remove("in/a.csv")
+    expected["out/2026-11/a.csv"] = concat([header, "a,{noon},2,7\n"])
+    expected["out/ledgers/2026-11/a.csv"] =
+      concat([ledger_header, "a,{noon},1,1,superseded,a.csv,2\na,{noon},2,7,kept,site.csv,2\n"])
+    expect all_files() == expected
+  })
+}
+
+test "a run for one meter and another at the same time act as if they took turns" with scenarios {
+  other = each("--apply --meter b", "--apply", "--statement 2026-11 --meter a")
+  with_tool(() => {
+    deliver_site()
+    check_concurrent("{command} --apply --meter a", "{command} {other}", busy: [
+      "another run is using",
+    ])
   })
 }

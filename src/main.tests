@@ -509,12 +509,12 @@ test "two runs at once act as if one ran after the other" with scenarios {
 
 // Runs --apply once for each of its file operations, and calls `interfere` just before that one.
 // Returns false if the run was over by then.
-fn apply_with_interference(interfere: concurrent fn()) -> Bool {
+fn apply_with_interference(interfere: concurrent fn(), options: Str = "") -> Bool {
   operation = each(1..=most_file_operations)
   (_, interfered) = sim.pause_at_file_operation(
     operation,
     1m,
-    () => run_command("{compact} --apply"),
+    () => run_command("{compact} --apply{options}"),
     _ => interfere(),
   )
 
@@ -530,6 +530,18 @@ test "a correction that arrives under the same name during a run isn't lost" wit
 
     expect run_command("{compact} --apply").exit_code == 0
     expect read_file("out/2026-11/a.csv") == "{header}{correction}\n" and names_in("in").is_empty()
+  })
+}
+
+test "nor is another meter's row that's added to a chosen meter's original" with scenarios {
+  with_tool(() => {
+    (ours, theirs) = ("a,2026-11-01T12:00:00+09:00,1,7", "b,2026-11-01T12:00:00+09:00,1,8")
+    deliver("1.csv", [ours])
+    if not apply_with_interference(() => deliver("1.csv", [ours, theirs]), " --meter a") { return }
+
+    expect names_in("out") == ["2026-11/a.csv", "ledgers/2026-11/a.csv"]
+    expect run_command("{compact} --apply").exit_code == 0
+    expect read_file("out/2026-11/b.csv") == "{header}{theirs}\n" and names_in("in").is_empty()
   })
 }
 
