@@ -59,6 +59,7 @@ spec fn has_row(rows: Map<MeterMonth, List<Row>>, row: Row) -> Bool {
 // Splits the chosen meters' rows among their months. A delivery that has none is passed over.
 fn Contents.add(edit self, file: io.Entry, take rows: List<Row>, chosen: Choice) {
   claim if is_sorted_into_months(old @rows) { is_sorted_into_months(@rows) }
+  claim every key, _ in @rows { (old @rows).has(key) or chosen.has(key.meter) }
   claim every row: Row {
     has_row(@rows, row)
       == (has_row(old @rows, row) or (chosen.has(row.reading.meter) and (old rows).has(row)))
@@ -85,6 +86,9 @@ fn Contents.add(edit self, file: io.Entry, take rows: List<Row>, chosen: Choice)
 // Reads every delivery in the folder and below it. One that can't be read gives no rows at all.
 pub fn scan(folder: io.Folder, chosen: Choice) -> Contents {
   claim if succeeds { is_sorted_into_months(result.rows) }
+  claim if succeeds {
+    every key, _ in result.rows { chosen.has(key.meter) }
+  }
 
   // The months have the chosen meters' rows from the deliveries that were read whole, and no
   // others.

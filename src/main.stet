@@ -80,6 +80,11 @@ claim before archive.save_and_reread(_, key, entries) {
     and closing == entries
 }
 
+// A run for some meters leaves everyone else's bills alone.
+claim before archive.save_and_reread(_, key, _) {
+  last inbox.scan(_, chosen) returned _ and chosen.has(key.meter)
+}
+
 // A ledger may be the only copy of its rows, so the one that replaces it has them all.
 claim before archive.save_and_reread(folder, key, entries) {
   last archive.read_ledger(source, month) returned recorded
@@ -160,6 +165,13 @@ fn run(options: Options) -> Findings {
     schedule.wait_days == options.wait_days and match options.today {
       some(today) => schedule.today == today
       none => any Clock.now returned now { calendar.today(now) == schedule.today }
+    }
+  }
+
+  // The inbox is read for just the meters that the operator gave, or else for all.
+  claim before inbox.scan(_, scanned) {
+    every meter: Meter {
+      scanned.has(meter) == (options.meters.is_empty() or options.meters.has(meter))
     }
   }
 

@@ -153,6 +153,10 @@ fn list_meters(
   chosen: Choice,
   month: YearMonth,
 ) -> List<Meter> {
+  claim if succeeds and chosen is :only(given) {
+    every meter: Meter { result.has(meter) == given.has(meter) }
+  }
+
   months = (month.plus_months(-1) else month).through(month)
   var meters =
     Set.of(contents.rows.keys().filter(key => months.has(key.month)).map(key => key.meter))
@@ -179,6 +183,11 @@ pub fn prepare(
     day == today and last inbox.scan returned scanned and identical(scanned.rows, contents.rows)
   }
 
+  // A meter whose rows were passed over could be billed with its correction still in the inbox.
+  claim before review_meter(_, _, key, _) {
+    last inbox.scan(_, scanned) returned _ and scanned.has(key.meter)
+  }
+
   claim if succeeds {
     result.month == month and every meter, found in result.meters {
       if found is some(review) {
@@ -189,9 +198,17 @@ pub fn prepare(
     }
   }
 
+  // A mistyped ID shows up, and no other meter's bill is in the total.
+  claim if succeeds and chosen is :only(given) {
+    every meter: Meter { result.meters.has(meter) == given.has(meter) }
+  }
+
   contents = inbox.scan(deliveries, chosen)
   var statement = Statement { month, meters: Map(), problems: contents.problems }
-  for meter in list_meters(contents, monthly_files, chosen, month) {
+  meters = list_meters(contents, monthly_files, chosen, month)
+  for at, meter in meters {
+    invariant every listed: Meter { statement.meters.has(listed) == meters[..at].has(listed) }
+
     key = MeterMonth { month, meter }
     statement.meters[meter] = review_meter(contents, monthly_files, key, today) catch failure {
       reason = match failure {
