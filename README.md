@@ -33,6 +33,7 @@ That prints:
 |-|-|
 | `--apply` | Make the changes. |
 | `--statement YYYY-MM` | Say what that month can be billed for, in place of the report. |
+| `--meter ID` | Deal only with that meter. Give it again for more. |
 | `--wait-days DAYS` | How long an incomplete month stays open after its last day. It's 7 by default. |
 | `--today YYYY-MM-DD` | Act as on this date in Japan. |
 | `--brief` | Count the originals, and don't list them. Leave out the `changes` and `missing` lines. |
@@ -98,6 +99,20 @@ A statement reads, locks and refuses folders as a preview does, and takes a miss
 
 On a test machine, a statement of 2,000 closed months took 4 seconds. It also reads the whole inbox, which added 9 seconds for 864,000 files.
 
+## One roof at a time
+
+With `--meter ID`, a preview, `--apply` or a statement deals with that meter alone. Give it once for each of a site's meters, in any order. An ID matches exactly, so `roof-1` is neither `roof-17` nor `Roof-1`. One that starts with a dash has to be joined to the option, as in `--meter=-north`.
+
+    tmp/meter-compact tmp/inbox tmp/archive --meter roof-17 --apply
+
+A preview or `--apply` lists only those meters' months, and its last line counts only them and the originals with a row of theirs. A meter with no rows in the inbox isn't listed, and isn't an error. A statement lists exactly the meters given. One with nothing for that month is `silent`, so a mistyped ID shows up. On a disk that ignores case, one that differs from an archived meter's only by case is `damaged` instead.
+
+**A delivery that also has another meter's rows stays in the inbox,** since removing it could lose them. The chosen meters' rows in it are merged, and it's listed as staying until the other meter's month closes. Even if that has closed before, the file goes only when one run closes all of its months: one without `--meter`, or with each of its meters.
+
+Another meter's conflict or damage isn't reported, and doesn't affect the exit code. Any bad delivery still is, with exit code 1. An ID that no delivery could have gives exit code 2, and every other refusal still applies.
+
+The whole inbox is still read and locked. On a test machine, a run for one roof among 750,000 files took 7 seconds and 110 MB.
+
 ## How sure it is
 
 **Proved:**
@@ -115,6 +130,8 @@ On a test machine, a statement of 2,000 closed months took 4 seconds. It also re
 - A meter whose files aren't found to be damaged is ready to bill exactly when its ledger has rows, no rows conflict, and no row that was read from the inbox would change a half hour's watt-hours. Its amount is the sum of its monthly file's rows.
 - A statement's total is exactly the sum of the meters that are ready, and each of the others counts as not ready.
 - A month's gaps are in order, and are exactly its longest runs of half hours with no reading, in the days before the date that they're worked out for.
+- With `--meter`, no other meter's month is saved. The rows that are taken from the inbox for a chosen meter are all of its rows in the deliveries that were read whole, as they are without the option.
+- A statement that's made for chosen meters has exactly those, and none whose rows in the inbox were passed over.
 - A preview or a statement writes and removes nothing.
 
 **Checked on every run,** with a proof that the check can't be skipped:
@@ -132,8 +149,9 @@ The proofs start from the cells that the CSV reader returns, and from the instan
 - That a month which is planned to close does get saved, and its originals cleared.
 - That an original which may still be uploading keeps its name, and that a later run removes it.
 - The report, the order of its changes, and that a preview says just what `--apply` then does.
-- Which meters a statement lists, that it calls none damaged without cause, that it's given the operator's folders, month and date, and its wording and exit code.
+- That a chosen meter's files and state are the same in every detail as without `--meter`, which originals such a run counts, and that it refuses an impossible ID.
+- Which meters a statement lists without `--meter`, that it calls none damaged without cause, that it's given the operator's folders, month and date, and its wording and exit code.
 - Recovery from kills, power cuts and disk errors, runs at the same time, and deliveries that arrive during a run. The scripts that play a disk like NFS, and a system that can't say whether a file is open, need `strace`, and are skipped without it.
 - That a preview's time doesn't grow with the square of its input, and that a statement for 2,000 roofs takes seconds.
 
-Generated histories are compared with a simple model, down to each line of the report and each byte of the archive. They have previews, statements, corrections, complete months, bad deliveries, files that were taken out or left by a crash, a name that's near the disk's limit, files of several ages, a user who can't be told whether they're open, swapped folders, and three waiting periods. Each `--apply` in them with the folders in order follows a preview. It has to remove exactly the originals that the preview named, and change no other files but the named monthly ones and their ledgers.
+Generated histories are compared with a simple model, down to each line of the report and each byte of the archive. They have previews, statements, corrections, complete months, bad deliveries, files that were taken out or left by a crash, a name that's near the disk's limit, files of several ages, a user who can't be told whether they're open, swapped folders, each choice of meters, and three waiting periods. Each `--apply` in them with the folders in order follows a preview. It has to remove exactly the originals that the preview named, and change no other files but the named monthly ones and their ledgers.
