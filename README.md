@@ -115,42 +115,51 @@ The whole inbox is still read and locked. On a test machine, a run for one roof 
 
 ## How sure it is
 
-**Proved:**
-- A reading has the meter, time, revision and watt-hours of its row's cells.
-- A month is planned from all the rows that were read for it from the inbox, and each of its rows is of its own meter, and starts in that month in Japan.
-- A month is saved only as it was planned, and under that meter and month. Each of its delivered rows, and each row that was just read from its ledger, gets exactly one fate in the new ledger, and no row is invented. A ledger that's there but can't be read is never taken for an empty one.
-- No half hour is kept twice, and the kept row has its highest revision. A repeated row equals a kept reading, and a superseded row has a lower revision than the kept one of the same meter and time.
-- The readings written to the monthly file are the kept ones, and add up to exactly the kept rows' watt-hours. Kept, repeated and superseded together add up to all the rows' watt-hours.
-- A month's count of half hours is the number that have a reading. It's complete exactly when it's over and every one of them has.
-- A month is planned to close exactly when no rows disagree at a half hour's highest revision, and it's complete, is past its waiting period or is planned with rows from its ledger. The period goes by `--wait-days`, and by `--today` or else the clock's date in Japan. No other month is saved.
-- An original is only ever deleted under a name that ends in `.clearing`, and is given such a name only if it was just seen to be free.
-- An original is deleted only after the system has said that it isn't open for writing, or, where it couldn't say, after its modification time was seen to be at least 30 minutes from the clock.
-- INBOX isn't scanned for deliveries, and no archive is made, until a search of INBOX for a ledger has finished and found none. The search itself is only tested.
-- A correction has each half hour whose kept watt-hours differ from the ledger's, or that had no reading, with its old and new values, and no others. Its totals are the kept watt-hours before and after, and differ by exactly the sum of its changes. A closed month that's planned to close again has a correction exactly when it has such a half hour.
-- A meter whose files aren't found to be damaged is ready to bill exactly when its ledger has rows, no rows conflict, and no row that was read from the inbox would change a half hour's watt-hours. Its amount is the sum of its monthly file's rows.
-- A statement's total is exactly the sum of the meters that are ready, and each of the others counts as not ready.
-- A month's gaps are in order, and are exactly its longest runs of half hours with no reading, in the days before the date that they're worked out for.
-- With `--meter`, no other meter's month is saved. The rows that are taken from the inbox for a chosen meter are all of its rows in the deliveries that were read whole, as they are without the option.
-- A statement that's made for chosen meters has exactly those, and none whose rows in the inbox were passed over.
+The proofs are about the rows that a run has read. **That it reads every row of a file, unaltered, is only tested.** The checks before a removal use the same reader, so they wouldn't notice a row that it skipped.
+
+Nor do the proofs cover what a crash or another program does to the files during a run, or say that a run gets its work done, since a disk may refuse any step.
+
+**Proved of closing a month:**
+- A month is worked out from all the rows that were read for it from the inbox. Each is of that meter, and starts in that month in Japan.
+- A month is due to close exactly when no rows disagree at a half hour's highest revision, and it's complete, is past its waiting period or has rows in its ledger. No other month is saved. The period goes by `--wait-days`, and by `--today` or else the clock's date in Japan.
+- A month's count of half hours is the number that have a reading. It's complete exactly when it's over and all of them have one.
+- A month's new ledger has each row from the inbox and from its old ledger exactly once, and no others. A ledger that's there but can't be read is never taken for an empty one.
+- No half hour is kept twice, and the kept row has its highest revision. A repeated row equals a kept reading, and a superseded row has a lower revision than the kept one.
+- The monthly file gets just the kept readings, so its watt-hours are exactly theirs. Kept, repeated and superseded together add up to all the rows' watt-hours.
+
+**Proved of your files:**
 - A preview or a statement writes and removes nothing.
+- An original is deleted only once it has a name that ends in `.clearing`. It's given such a name only if no file had it a moment before.
+- An original is deleted only after the system has said that it isn't open for writing. Where the system can't say, its modification time has to be at least 30 minutes from the clock.
+- No delivery is read, and no archive is made, until a search of INBOX has found no ledger. The search itself is only tested.
+
+**Proved of corrections and statements:**
+- When a closed month closes again, it has a correction exactly when a half hour gets its first reading, or different kept watt-hours. The correction has just those half hours, with their old and new values. Its totals are the kept watt-hours before and after, and differ by exactly the sum of its changes.
+- Unless its files are found to be damaged, a meter is ready to bill exactly when its ledger has rows, no rows conflict, and no row from the inbox would change a half hour's watt-hours. Its amount is the sum of its monthly file.
+- A statement's total is exactly the sum of the meters that are ready, and all the others count as not ready.
+- A month's gaps are in order, and are exactly its longest runs of half hours with no reading, in the days before the statement's date.
+
+**Proved of `--meter`:**
+- No other meter's month is saved.
+- A chosen meter gets all of its rows from the deliveries that were read, as it does without the option.
+- A statement has exactly the chosen meters.
 
 **Checked on every run,** with a proof that the check can't be skipped:
-- A month's rows aren't used if its monthly file has a reading that its ledger lacks.
+- A month isn't saved or billed if its monthly file has a reading that its ledger lacks.
 - No meter is ready to bill unless its monthly file has exactly its ledger's kept readings, in order of time.
-- Before a ledger is saved, its text is parsed and compared with the plan. Neither file is replaced until a draft of the new one has been read back.
-- Both files are read back and compared with the plan before their rows count as accounted for.
-- An original is read again before it's removed, and stays unless each of its rows was read back from a ledger in this run. The proof covers each method that changes the set of such rows, `Accounted`, but not a new function in archive.stet that built one.
-
-The proofs start from the cells that the CSV reader returns, and from the instants that Stet's library reads in their times. They cover what one run reads and writes, and not what a crash or another program does to the files meanwhile. Nor do they say that a run gets its work done, since a disk may refuse any step.
+- A new ledger's text has to give back the month's rows and fates before it's saved. Neither file is replaced until a draft of the new one has been read back.
+- Once saved, both files are read back and compared with what they should hold, before their rows count as accounted for.
+- An original is read again before it's removed, and stays unless each of its rows was read back from a ledger in this run. New code in archive.stet could get around this check without failing a proof.
 
 **Only tested:**
-- Splitting a CSV file into rows and cells, writing a reading's cells, finding the deliveries in the inbox, naming the archive's files, the order of their rows, and noticing a ledger whose fates were edited.
-- That a month which isn't saved, as in a preview, was planned with its ledger's rows.
-- That a month which is planned to close does get saved, and its originals cleared.
+- Finding the deliveries in the inbox, and reading and writing the rows of a delivery, a monthly file or a ledger. Just one step of that is proved: turning a row's four cells into its meter, half hour, revision and watt-hours.
+- That the archive is read and written in the folder given as ARCHIVE, the names of its files, the order of their rows, and noticing a ledger whose fates were edited.
+- That a month which isn't saved, as in a preview, is checked for damage and worked out with its ledger's rows.
+- That a month which is due to close does get saved, and its originals cleared.
 - That an original which may still be uploading keeps its name, and that a later run removes it.
-- The report, the order of its changes, and that a preview says just what `--apply` then does.
+- What the report prints, including its numbers and the order of its changes, and that a preview says just what `--apply` then does.
 - That a chosen meter's files and state are the same in every detail as without `--meter`, which originals such a run counts, and that it refuses an impossible ID.
-- Which meters a statement lists without `--meter`, that it calls none damaged without cause, that it's given the operator's folders, month and date, and its wording and exit code.
+- Which meters a statement lists without `--meter`, that it calls none damaged without cause, that it's given the operator's folders, month and date, and what it prints and its exit code.
 - Recovery from kills, power cuts and disk errors, runs at the same time, and deliveries that arrive during a run. The scripts that play a disk like NFS, and a system that can't say whether a file is open, need `strace`, and are skipped without it.
 - That a preview's time doesn't grow with the square of its input, and that a statement for 2,000 roofs takes seconds.
 
