@@ -1,0 +1,42 @@
+// These tests run the real main with an ARCHIVE that isn't there, on a simulated machine.
+import server/scenarios { CommandResult }
+import ./helpers { deliver, run_unchanging, write_ledger, write_monthly }
+import ./main
+
+fn with_tool(scene: fn()) { scenarios.run(main.main, autostart: false, scene) }
+
+// November is closed at 150 Wh, and a correction to 51 Wh is waiting.
+fn set_up_correction() {
+  (noon, later) = ("r,2026-11-30T12:00:00+09:00,1,100", "r,2026-11-30T12:30:00+09:00,1,50")
+  write_monthly("2026-11/r", [noon, later])
+  write_ledger("2026-11/r", ["{noon},kept,day.csv,2", "{later},kept,day.csv,3"])
+  deliver("fix.csv", ["r,2026-11-30T12:00:00+09:00,2,1"])
+}
+
+fn refusal(path: Str) -> CommandResult {
+  CommandResult {
+    exit_code: 2,
+    stderr: "meter-compact: ARCHIVE {path} doesn't exist. "
+      + "If this is a new archive, make the folder first\n",
+  }
+}
+
+test "a mistyped ARCHIVE is refused, and the correction still waits for the real one"
+    with scenarios {
+  with_tool(() => {
+    set_up_correction()
+    for mode in [" --apply", "", " --statement 2026-11"] {
+      expect run_unchanging("in otu --today 2026-12-10{mode}") == refusal("otu")
+    }
+
+    stdout = """
+      r 2026-11: correction waiting (2 of 1,440 half hours)
+        correction    from 150 Wh to 51 Wh
+      Ready to bill: 0 meters, 0 Wh. Not ready: 1 meter.
+
+      """
+
+    expect run_unchanging("in out --today 2026-12-10 --statement 2026-11 --brief")
+      == CommandResult { stdout }
+  })
+}
