@@ -15,10 +15,10 @@ import ./report
 import ./statement { Statement }
 
 // Files change only where a month is saved or an original is cleared, each under its own claims.
+// Those work inside a folder that's already open, so nothing can make ARCHIVE.
 claim never uses files except [
   files.read,
   io.Folder.open_to_edit,
-  io.Folder.open_or_create,
   io.Folder.lock,
   io.Folder.sync_all,
   archive.save,
@@ -57,12 +57,10 @@ spec fn was_seen_idle(folder: io.Folder, name: Str) -> Bool {
     }
 }
 
-// No folder is taken for the inbox, and no archive is made, until a search has found no ledger.
+// No folder is taken for the inbox until a search has found no ledger.
 claim before inbox.scan(folder, _) {
   last archive.find_ledger(searched) returned none and searched.name == folder.name
 }
-
-claim before io.Folder.open_or_create(_) { last archive.find_ledger returned none }
 
 // A month is planned from all that the inbox has for it, so no conflict is overlooked.
 claim before plan.plan_month(key, _, delivered, _) {

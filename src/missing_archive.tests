@@ -1,5 +1,6 @@
 // These tests run the real main with an ARCHIVE that isn't there, on a simulated machine.
-import server/scenarios { CommandResult }
+import file_details
+import server/scenarios { CommandResult, main_host }
 import ./helpers { deliver, run_unchanging, write_ledger, write_monthly }
 import ./main
 
@@ -38,5 +39,16 @@ test "a mistyped ARCHIVE is refused, and the correction still waits for the real
 
     expect run_unchanging("in out --today 2026-12-10 --statement 2026-11 --brief")
       == CommandResult { stdout }
+  })
+}
+
+test "however ARCHIVE is missing, no kind of run reports or changes anything" with scenarios {
+  path = each("new", "new/", "new/out", "new/./out", "out/new", "/tmp/new", "dangling")
+  mode = each("", " --apply", " --statement 2026-11")
+  meters = each("", " --meter r", " --meter nobody")
+  with_tool(() => {
+    set_up_correction()
+    main_host().run_function(() => file_details.make_symlink("nowhere", "dangling"))
+    expect run_unchanging("in {path} --today 2026-12-10{mode}{meters}") == refusal(path)
   })
 }
