@@ -19,6 +19,7 @@
 13. A statement changes nothing.
 14. With `--meter`, no other meter's monthly file or ledger is made or changed.
 15. A chosen meter's monthly files, ledgers and state are just what they would be without `--meter`.
+16. A run whose ARCHIVE is missing changes nothing.
 
 ## Other rules
 - A higher revision settles a conflict. Two readings that disagree at revision 1 are both superseded by revision 2, and the month can close.
@@ -37,6 +38,7 @@
 - An original whose name has no room for that, as at 247 bytes or more, stays and is reported, in a preview too. Its rows count. That's so even if it may still be uploading.
 - An original that has gained or changed rows during the run stays, and is reported, unless the run had already found that it may still be uploading. One that the system says is open for writing stays, and is reported.
 - The inbox and the archive can't be inside one another. A run that finds either in use by an `--apply` exits with 2 at once, and so does an `--apply` that finds a preview running.
+- An ARCHIVE that's a link to nothing counts as missing.
 - What might be a ledger in INBOX, but can't be read, stops the run with exit code 2. So does an unreadable `ledgers` or `ledgers/YYYY-MM` there.
 - A link in INBOX is never taken for a ledger or its folder, so it doesn't make INBOX look like an archive.
 - A half hour's first reading in a closed month is a change even if it's 0 Wh. A month that a conflict holds open shows no changes until that's settled.

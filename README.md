@@ -7,7 +7,7 @@ Replaces half-hourly rooftop meter files with one file for each meter and month.
 
 ## Try it
 
-    mkdir -p tmp/inbox
+    mkdir -p tmp/inbox tmp/archive
     header=meter,start,revision,wh
     printf '%s\n' $header roof-17,2026-11-30T12:00:00+09:00,1,1000 > tmp/inbox/noon.csv
     printf '%s\n' $header roof-17,2026-11-30T12:00:00+09:00,2,1200 > tmp/inbox/fixed.csv
@@ -50,6 +50,8 @@ A meter's month, in Japan's time, closes once it's over and has every half hour,
 - `ledgers/2026-11/roof-17.csv`, the **ledger**, has every input row, the file and line that it came from, and its fate. The first row with a half hour's highest revision is `kept`, its copies are `repeated`, and lower revisions are `superseded`.
 
 A month that has rows in its ledger stays closed. The next `--apply` merges its late rows and corrections, whatever the date and the waiting period. If it's neither complete nor past that period, the report gives the reason "already in the archive". Merging needs the ledger, so leave the archive where it is.
+
+ARCHIVE has to exist, and the command never makes it. If it's missing, any run changes nothing and exits with 2, so make the folder yourself for a new archive. **Any folder that exists is accepted, even an empty one.** So a mistyped ARCHIVE that names another folder still takes corrections away from the real one.
 
 An INBOX that looks like an archive is refused with exit code 2, so swapping the folders changes nothing once the archive has a ledger. That's an INBOX with a file `ledgers/YYYY-MM/METER.csv` whose first line is a ledger's header. **An archive's month folder, given alone as INBOX, isn't recognized,** and nor is an archive further down in INBOX. Their monthly files are taken for deliveries, and removed.
 
@@ -95,7 +97,7 @@ A meter's state is the first of these that applies, and only the last is ready:
 
 Each `missing` line is a longest run of half hours with no reading, given by its first and last starts. Only days before today in Japan count. Gaps don't hold a meter back. **Nor does a bad delivery,** though it may have a correction in it, so look at the errors before you bill.
 
-A statement reads, locks and refuses folders as a preview does, and takes a missing ARCHIVE for an empty one. `--wait-days` makes no difference to it. It exits with 1 for damage, a conflict or a bad delivery. It exits with 2, and prints no statement, if the month is malformed, if `--apply` is also given, or if an archive folder for either month is there but can't be listed.
+A statement reads, locks and refuses folders as a preview does. `--wait-days` makes no difference to it. It exits with 1 for damage, a conflict or a bad delivery. It exits with 2, and prints no statement, if the month is malformed, if `--apply` is also given, or if an archive folder for either month is there but can't be listed.
 
 On a test machine, a statement of 2,000 closed months took 4 seconds. It also reads the whole inbox, which added 9 seconds for 864,000 files.
 
@@ -131,7 +133,8 @@ Nor do the proofs cover what a crash or another program does to the files during
 - A preview or a statement writes and removes nothing.
 - An original is deleted only once it has a name that ends in `.clearing`. It's given such a name only if no file had it a moment before.
 - An original is deleted only after the system has said that it isn't open for writing. Where the system can't say, its modification time has to be at least 30 minutes from the clock.
-- No delivery is read, and no archive is made, until a search of INBOX has found no ledger. The search itself is only tested.
+- No run makes the folder ARCHIVE.
+- No delivery is read until a search of INBOX has found no ledger. The search itself is only tested.
 
 **Proved of corrections and statements:**
 - When a closed month closes again, it has a correction exactly when a half hour gets its first reading, or different kept watt-hours. The correction has just those half hours, with their old and new values. Its totals are the kept watt-hours before and after, and differ by exactly the sum of its changes.
@@ -153,6 +156,7 @@ Nor do the proofs cover what a crash or another program does to the files during
 
 **Only tested:**
 - Finding the deliveries in the inbox, and reading and writing the rows of a delivery, a monthly file or a ledger. Just one step of that is proved: turning a row's four cells into its meter, half hour, revision and watt-hours.
+- That a run whose ARCHIVE is missing is refused, and changes nothing.
 - That the archive is read and written in the folder given as ARCHIVE, the names of its files, the order of their rows, and noticing a ledger whose fates were edited.
 - That a month which isn't saved, as in a preview, is checked for damage and worked out with its ledger's rows.
 - That a month which is due to close does get saved, and its originals cleared.

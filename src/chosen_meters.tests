@@ -2,14 +2,16 @@
 import server/scenarios { CommandResult, check_concurrent, read_file, run_command, write_file }
 import ./helpers {
   all_files, deliver, header, ledger_header, names_in, preview_and_apply, run_unchanging,
-  write_ledger, write_monthly,
+  with_archive, write_ledger, write_monthly,
 }
 import ./main
 
 const command = "in out --today 2026-12-10"
 const noon = "2026-11-30T12:00:00+09:00"
 
-fn with_tool(scene: fn()) { scenarios.run(main.main, autostart: false, scene) }
+fn with_tool(scene: fn()) {
+  scenarios.run(main.main, autostart: false, () => with_archive(scene))
+}
 
 // roof-1 has a correction, roof-17 has a reading, and roof-18 has a conflict.
 fn deliver_three_roofs() {

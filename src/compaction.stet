@@ -99,20 +99,14 @@ fn Outcome.clear_originals(
   }
 }
 
-// `monthly_files` is none if there's no archive yet.
 pub fn preview(
   deliveries: io.Folder,
-  monthly_files: read io.Folder?,
+  monthly_files: io.Folder,
   chosen: Choice,
   schedule: Schedule,
 ) -> Outcome {
   var outcome = settle_months(deliveries, chosen, (key, delivered) => {
-    recorded = if monthly_files is some(folder) {
-      archive.read_month(folder, key).entries
-    } else {
-      []
-    }
-
+    recorded = archive.read_month(monthly_files, key).entries
     summarize(plan_month(key, recorded, delivered, schedule))
   })
 

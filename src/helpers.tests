@@ -1,4 +1,5 @@
 // Helpers for the tests that run main on a simulated machine.
+import io
 import server/scenarios { CommandResult, main_host, run_command, write_file }
 
 pub const header = "meter,start,revision,wh\n"
@@ -6,6 +7,12 @@ pub const ledger_header = "meter,start,revision,wh,fate,source,line\n"
 
 // With the usual waiting period, November is past it and December isn't.
 pub const compact = "in out --today 2027-01-07"
+
+// Calls `scene` with an empty archive, since the command never makes one.
+pub fn with_archive(scene: fn()) {
+  main_host().run_function(() => io.make_folders("out"))
+  scene()
+}
 
 pub fn deliver(name: Str, rows: [Str]) { write_file("in/{name}", "{header}{rows.join("\n")}\n") }
 

@@ -137,7 +137,11 @@ fn take_step(edit model: Model, step: Step) {
 fn check_history(first: [Reading], steps: [Step]) {
   scenarios.run(main.main, autostart: false, () => {
     var model = Model.new()
-    main_host().run_function(() => io.make_folders("in"))
+    main_host().run_function(() => {
+      io.make_folders("in")
+      io.make_folders("out")
+    })
+
     if not first.is_empty() {
       model.deliver("first.csv", :good(copy first))
       write_file("in/first.csv", header + first.map(reading => "{reading.cells()}\n").join(""))

@@ -21,6 +21,7 @@ claim never uses files except [
   io.Folder.open_to_edit,
   io.Folder.lock,
   io.Folder.sync_all,
+  io.sync_parent,
   archive.save,
   inbox.move_aside,
   inbox.put_back,
@@ -114,7 +115,12 @@ Options is cli.Cli {
   today as "--today YYYY-MM-DD"
 }
 
-type Refusal = overlapping_folders | inbox_is_archive(ledger: Text) | impossible_clock | busy
+type Refusal =
+  | overlapping_folders
+  | inbox_is_archive(ledger: Text)
+  | missing_archive
+  | impossible_clock
+  | busy
 
 type Findings = outcome(Outcome) | statement(Statement)
 
@@ -130,17 +136,21 @@ fn refuse_archive(deliveries: io.Folder) {
   }
 }
 
-// Calls `look` with the inbox, and with the archive if there is one yet.
+// A mistyped path mustn't pass for a new archive, which would take corrections from the real one.
+fn refuse_missing(archive_path: Path) {
+  if io.stat(archive_path) is none { fail Refusal.missing_archive }
+}
+
+// Calls `look` with the inbox and the archive.
 fn read_folders(
   inbox_path: Path,
   archive_path: Path,
-  look: fn(io.Folder, read io.Folder?) -> Findings fails io.Error,
+  look: fn(io.Folder, io.Folder) -> Findings fails io.Error,
 ) -> Findings {
   deliveries = io.Folder.open_to_read(inbox_path)
   _inbox_lock = lock(deliveries, shared: true)
   refuse_archive(deliveries)
-  if not io.exists(archive_path) { return look(deliveries, none) }
-
+  refuse_missing(archive_path)
   monthly_files = io.Folder.open_to_read(archive_path)
   _archive_lock = lock(monthly_files, shared: true)
   look(deliveries, monthly_files)
@@ -150,8 +160,12 @@ fn apply(inbox_path: Path, archive_path: Path, chosen: Choice, schedule: Schedul
   deliveries = io.Folder.open_to_edit(inbox_path)
   _inbox_lock = lock(deliveries, shared: false)
   refuse_archive(deliveries)
-  monthly_files = io.Folder.open_or_create(archive_path)
+  refuse_missing(archive_path)
+  monthly_files = io.Folder.open_to_edit(archive_path)
   _archive_lock = lock(monthly_files, shared: false)
+
+  // A power cut could take away a folder that has only just been made, with all that's saved in it.
+  io.sync_parent(archive_path)
   compaction.apply(deliveries, monthly_files, chosen, schedule)
 }
 
@@ -207,6 +221,8 @@ fn main() -> u8 {
         "INBOX and ARCHIVE can't be the same, or one inside the other"
       Refusal(:inbox_is_archive(ledger)) =>
         "INBOX looks like an archive, since it has the ledger {ledger}"
+      Refusal(:missing_archive) =>
+        "ARCHIVE {options.archive} doesn't exist. If this is a new archive, make the folder first"
       Refusal(:impossible_clock) => "the clock is outside the years 0 to 9999"
       Refusal(:busy) => "another run is using INBOX or ARCHIVE"
       io.Error(e) => e.unquoted()

@@ -1,12 +1,15 @@
 // These tests run the real main on a simulated machine.
+import io
 import sim
 import server/scenarios { CommandResult, check_concurrent, read_file, run_command, write_file }
 import ./helpers {
   all_files, all_folders, as_another_user, compact, deliver, deliver_sample, header, names_in,
-  preview_and_apply,
+  preview_and_apply, with_archive,
 }
 
-fn with_tool(scene: fn()) { scenarios.run(main, autostart: false, scene) }
+fn with_tool(scene: fn()) {
+  scenarios.run(main, autostart: false, () => with_archive(scene))
+}
 
 test "a preview shows the monthly files and their originals, and changes nothing" with scenarios {
   with_tool(() => {
@@ -451,12 +454,22 @@ test "after a kill, a power cut or a disk failure, the next run finishes the wor
   })
 }
 
-test "so it does if the interrupted run was making the archive" with scenarios {
+// As after `mkdir`, the folder isn't durable yet.
+fn make_new_archive() {
+  scenarios.main_host().run_function(() => {
+    io.make_folders("new")
+    io.make_folders("new/out", durable: false)
+  })
+}
+
+test "so it does if the archive's folder has only just been made" with scenarios {
   with_tool(() => {
     row = "a,2026-11-01T12:00:00+09:00,1,7"
     deliver("1.csv", [row])
     command = "in new/out --today 2027-01-07 --apply"
+    make_new_archive()
     simulate(() => { _ = run_command(command) })
+    make_new_archive()  // A power cut may have come before the run could sync it.
     expect run_command(command).exit_code == 0
     scenarios.power_loss()
     expect names_in("new/out") == ["2026-11/a.csv", "ledgers/2026-11/a.csv"]

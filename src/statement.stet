@@ -115,7 +115,7 @@ fn review_month(key: MeterMonth, recorded: Recorded, delivered: [Row], today: Da
 
 fn review_meter(
   contents: inbox.Contents,
-  monthly_files: read io.Folder?,
+  monthly_files: io.Folder,
   key: MeterMonth,
   today: Date,
 ) -> Review {
@@ -126,22 +126,15 @@ fn review_meter(
     reviewed == key
       and day == today
       and delivered == (contents.rows.get(key) else [])
-      and match monthly_files {
-        some(folder) => last archive.read_month_for_billing(source, month) returned found
-          and source.name == folder.name
-          and month == key
-          and found == recorded
-        none => recorded.entries.is_empty()
-      }
+      and last archive.read_month_for_billing(source, month) returned found
+      and source.name == monthly_files.name
+      and month == key
+      and found == recorded
   }
 
   claim if succeeds { last review_month returned review and review == result }
 
-  recorded = match monthly_files {
-    some(folder) => archive.read_month_for_billing(folder, key)
-    none => Recorded { entries: [], monthly: [] }
-  }
-
+  recorded = archive.read_month_for_billing(monthly_files, key)
   review_month(key, recorded, contents.rows.get(key) else [], today)
 }
 
@@ -149,7 +142,7 @@ fn review_meter(
 // folders are listed whichever meters are chosen, since one that can't be stops the statement.
 fn list_meters(
   contents: inbox.Contents,
-  monthly_files: read io.Folder?,
+  monthly_files: io.Folder,
   chosen: Choice,
   month: YearMonth,
 ) -> List<Meter> {
@@ -160,9 +153,7 @@ fn list_meters(
   months = (month.plus_months(-1) else month).through(month)
   var meters =
     Set.of(contents.rows.keys().filter(key => months.has(key.month)).map(key => key.meter))
-  if monthly_files is some(folder) {
-    for listed in months { meters.add_all(archive.meters_in(folder, listed)) }
-  }
+  for listed in months { meters.add_all(archive.meters_in(monthly_files, listed)) }
 
   match chosen {
     :all => meters.keys().sorted()
@@ -170,10 +161,9 @@ fn list_meters(
   }
 }
 
-// `monthly_files` is none if there's no archive yet.
 pub fn prepare(
   deliveries: io.Folder,
-  monthly_files: read io.Folder?,
+  monthly_files: io.Folder,
   chosen: Choice,
   month: YearMonth,
   today: Date,

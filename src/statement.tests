@@ -1,12 +1,14 @@
 // These tests run the real main on a simulated machine.
 import file_details
 import server/scenarios { CommandResult, main_host, run_command, write_file }
-import ./helpers { deliver, run_unchanging, write_ledger, write_monthly }
+import ./helpers { deliver, run_unchanging, with_archive, write_ledger, write_monthly }
 import ./main
 
 const november = "in out --statement 2026-11 --today 2026-12-10"
 
-fn with_tool(scene: fn()) { scenarios.run(main.main, autostart: false, scene) }
+fn with_tool(scene: fn()) {
+  scenarios.run(main.main, autostart: false, () => with_archive(scene))
+}
 
 // Gives a month both of its files. The rows have to be in order, and all to be kept.
 fn write_month(name: Str, rows: [Str]) {
@@ -171,7 +173,7 @@ test "damage and conflicts aren't billed, and the rest add up exactly" with scen
   })
 }
 
-test "a month that isn't over has gaps only before today, and needs no archive" with scenarios {
+test "a month that isn't over has gaps only before today, in an empty archive" with scenarios {
   with_tool(() => {
     deliver("a.csv", [
       "roof-17,2026-12-31T15:00:00Z,1,0", "roof-17,2027-01-02T12:00:00+09:00,1,800",

@@ -3,6 +3,7 @@
 # sums that awk works out. Set ROOFS for a larger run.
 set -eu
 roofs=${ROOFS:-20}
+mkdir archive
 
 # Each roof sends November's 1,440 files, with a repeat and a correction on every day.
 for roof in $(seq "$roofs"); do mkdir -p "inbox/roof-$roof"; done

@@ -2,6 +2,7 @@
 # Previews 100,000 rows, spread in each way that an inbox can grow. Each takes about a second, or
 # minutes if the time grows with the square of the input.
 set -eu
+mkdir archive
 
 # Takes a name, an awk statement that changes row i, and the exit code and summary to expect.
 check() {

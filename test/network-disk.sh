@@ -14,7 +14,7 @@ deliver() {
   mv inbox/.upload inbox/1.csv
 }
 
-mkdir inbox
+mkdir inbox archive
 deliver roof,2026-11-30T12:00:00+09:00,1,900
 strace -f -o /dev/null -P "$(pwd -P)/inbox" \
   -e inject=renameat2:error=EINVAL -e inject=linkat,renameat:delay_exit=2s \

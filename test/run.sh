@@ -21,9 +21,14 @@ expect_text() {
 mkdir inbox
 printf 'meter,start,revision,wh\nroof,2026-11-30T12:00:00+09:00,1,900\n' > inbox/1.csv
 
+expect_exit 2 "$PROGRAM" inbox archive --today 2027-01-07 --apply
+expect_text err "ARCHIVE archive doesn't exist"
+test ! -e archive
+
+mkdir archive
 expect_exit 0 "$PROGRAM" inbox archive --today 2027-01-07
 expect_text out 'replaces      1.csv'
-test ! -e archive
+test -z "$(ls -A archive)"
 
 # An upload that's still open may get more rows, so it stays until it's closed.
 exec 3>> inbox/1.csv

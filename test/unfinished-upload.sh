@@ -14,7 +14,7 @@ apply() {
     "$PROGRAM" inbox archive --today 2026-12-10 --apply > report 3>&-
 }
 
-mkdir inbox
+mkdir inbox archive
 exec 3> inbox/late.csv
 printf 'meter,start,revision,wh\nroof,2026-11-30T12:00:00+09:00,1,900\n' >&3
 apply
