@@ -1,0 +1,79 @@
+// These tests change the inbox just before each of a run's file operations, on a simulated machine.
+import io
+import sim
+import system
+import server/scenarios { CommandResult, main_host, run_command }
+import ./helpers { deliver, names_in, with_archive, write_ledger, write_monthly }
+import ./main
+
+const command = "in out --today 2026-12-10 --brief"
+const noon = "2026-11-30T12:00:00+09:00"
+const most_file_operations = 250
+
+fn with_tool(scene: fn()) {
+  scenarios.run(main.main, autostart: false, () => with_archive(scene))
+}
+
+// Returns none if the run was over before the chosen operation.
+fn run_while(options: Str, interfere: concurrent fn()) -> CommandResult? {
+  operation = each(1..=most_file_operations)
+  (result, interfered) = sim.pause_at_file_operation(
+    operation,
+    1m,
+    () => run_command("{command}{options}"),
+    _ => interfere(),
+  )
+
+  if operation == most_file_operations { expect interfered is none }  // So none was left out.
+  interfered.map(_ => copy result)
+}
+
+// --apply may have removed it already.
+fn move(from: Str, to: Str) {
+  main_host().run_function(() => {
+    io.Folder.open_to_edit("in").rename(from, to) catch io.Error { reason: :missing, .. } {}
+  })
+}
+
+fn gives_error(result: CommandResult) -> Bool {
+  result.exit_code == 1 and not result.stderr.is_empty()
+}
+
+// November is closed for r, at 100 Wh. Two other roofs are delivering December.
+fn set_up() {
+  write_monthly("2026-11/r", ["r,{noon},1,100"])
+  write_ledger("2026-11/r", ["r,{noon},1,100,kept,day.csv,2"])
+  for roof in ["east", "west"] {
+    deliver("{roof}/1.csv", ["{roof},2026-12-01T12:00:00+09:00,1,5"])
+  }
+}
+
+test "a correction that's moved during a statement isn't billed over" with scenarios {
+  (from, to) = each(
+    ("incoming/fix.csv", "east/fix.csv"),
+    ("incoming/fix.csv", "west/fix.csv"),
+    ("incoming/fix.csv", "fix.csv"),
+    ("incoming", "incoming2"),
+  )
+
+  with_tool(() => {
+    set_up()
+    deliver("incoming/fix.csv", ["r,{noon},2,7"])
+    result = run_while(" --statement 2026-11", () => move(from, to)) else return
+    expect gives_error(result) or result.stdout == """
+      r 2026-11: correction waiting (1 of 1,440 half hours)
+        correction    from 100 Wh to 7 Wh
+      Ready to bill: 0 meters, 0 Wh. Not ready: 1 meter.
+
+      """
+  })
+}
+
+test "a conflict holds its month open, though one side's folder is renamed" with scenarios {
+  with_tool(() => {
+    deliver("c1.csv", ["c,{noon},1,100"])
+    deliver("incoming/c2.csv", ["c,{noon},1,150"])
+    result = run_while(" --apply", () => move("incoming", "incoming2")) else return
+    expect result.exit_code == 1 and names_in("out").is_empty()
+  })
+}
