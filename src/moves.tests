@@ -2,8 +2,8 @@
 import io
 import sim
 import system
-import server/scenarios { CommandResult, main_host, run_command }
-import ./helpers { deliver, names_in, with_archive, write_ledger, write_monthly }
+import server/scenarios { CommandResult, main_host, read_file, run_command }
+import ./helpers { deliver, ledger_header, names_in, with_archive, write_ledger, write_monthly }
 import ./main
 
 const command = "in out --today 2026-12-10 --brief"
@@ -75,5 +75,76 @@ test "a conflict holds its month open, though one side's folder is renamed" with
     deliver("incoming/c2.csv", ["c,{noon},1,150"])
     result = run_while(" --apply", () => move("incoming", "incoming2")) else return
     expect result.exit_code == 1 and names_in("out").is_empty()
+  })
+}
+
+table Mode  | option: Str            | last_line: Str {
+  preview   | ""                     | "Nothing was changed. To go ahead, add --apply."
+  apply     | " --apply"             | "Closed 1 month, removed 1 original and left 0."
+  statement | " --statement 2026-11" | "Ready to bill: 0 meters, 0 Wh. Not ready: 1 meter."
+}
+
+// Each place for a delivery, and each place that it or a folder above it can then go. Those come
+// before and after it in a walk, are higher and deeper, and include another delivery's name.
+fn each_move() -> (Text, Text, Text) {
+  (name, from) = each(
+    ("fix.csv", "fix.csv"),
+    ("new/r/fix.csv", "new/r/fix.csv"),
+    ("new/r/fix.csv", "new/r"),
+    ("new/r/fix.csv", "new"),
+  )
+
+  to = if from == name {
+    each("a.csv", "z.csv", "east/a.csv", "west/z.csv", "east/1.csv", "west/1.csv")
+  } else {
+    each("a", "z", "east/a", "west/z")
+  }
+
+  (name, from, to)
+}
+
+test "wherever and whenever a delivery moves, its rows count once or there's an error"
+    with scenarios {
+  set_time_limit(120s)
+  (name, from, to) = each_move()
+  (mode, is_name_reused) = (each(Mode.all), each(false, true))
+  with_tool(() => {
+    set_up()
+    deliver(name, ["r,{noon},2,7"])
+    result = run_while(" --meter r{mode.option}", () => {
+      move(from, to)
+      if is_name_reused { deliver(name, ["north,{noon},1,5"]) }
+    }) else return
+
+    if gives_error(result) { return }
+    expect result.exit_code == 0 and result.stdout.ends_with("{mode.last_line}\n")
+    expect result.stdout.contains("  correction    from 100 Wh to 7 Wh\n")
+    expect mode is :statement or result.stdout.contains("  repeated      0 rows, 0 Wh\n")
+  })
+}
+
+test "and a bad one is reported" with scenarios {
+  (name, from, to) = each_move()
+  with_tool(() => {
+    set_up()
+    deliver(name, ["r,{noon},2,seven"])
+    expect gives_error(run_while("", () => move(from, to)) else return)
+  })
+}
+
+test "a new arrival is no error, and counts in that run or the next" with scenarios {
+  (name, mode) = (each("a.csv", "west/2.csv", "new/1.csv", "east/1.csv"), each(Mode.all))
+  with_tool(() => {
+    set_up()
+    result = run_while(mode.option, () => {
+      deliver(".upload", ["r,{noon},2,7"])
+      if name == "new/1.csv" { main_host().run_function(() => io.make_folders("in/new")) }
+      move(".upload", name)
+    }) else return
+
+    expect result.exit_code == 0 and result.stderr.is_empty()
+    expect run_command("{command} --apply").exit_code == 0
+    expect read_file("out/ledgers/2026-11/r.csv")
+      == "{ledger_header}r,{noon},1,100,superseded,day.csv,2\nr,{noon},2,7,kept,{name},2\n"
   })
 }
