@@ -2,6 +2,7 @@
 
 ## Open questions
 1. **Should `--meter` ever remove a delivery that also has another meter's rows?** Going by "as though the inbox had only its rows" it would, but that could lose the other meter's readings, so rule 1 wins and the file stays. It stays even if an earlier run archived those rows, until one run closes all of its months: one without `--meter`, or with each of its meters. The alternative is to read the other meters' ledgers, and remove it if they have its rows.
+2. **Should an unfinished upload under a visible name ever be an error?** New arrivals mustn't be one, but it looks just like a bad delivery. So it's still reported if a run's first listing has it. If only the second does, and it was written during the run by its modification time, it's taken for an arrival and left for the next run. The cost is that a bad file which is both written and moved during a run isn't reported until the next.
 
 ## Rules that must always hold
 1. No reading is lost. An original is removed only when every row in it has been read back from the archive, whatever crashes or arrives meanwhile.
@@ -20,6 +21,7 @@
 14. With `--meter`, no other meter's monthly file or ledger is made or changed.
 15. A chosen meter's monthly files, ledgers and state are just what they would be without `--meter`.
 16. A run whose ARCHIVE is missing changes nothing.
+17. A run never exits with 0 having passed over a delivery that was in the inbox throughout and moved at most once.
 
 ## Other rules
 - A higher revision settles a conflict. Two readings that disagree at revision 1 are both superseded by revision 2, and the month can close.
@@ -36,6 +38,8 @@
 - Hidden files and folders, links and files that aren't `.csv` are ignored. The inbox's folders are never removed.
 - An original is renamed to `NAME.clearing` just before it's removed, with another `.clearing` for as long as that name is taken. One that a crash or a disk error leaves so is still a delivery.
 - An original whose name has no room for that, as at 247 bytes or more, stays and is reported, in a preview too. Its rows count. That's so even if it may still be uploading.
+- A delivery that's moved after it was read counts under its old name, so a later run records its rows as repeats if it stays. A copy, as when it's moved to another disk, is a new delivery.
+- A delivery that arrives during a run and is read by it can conflict, or be reported as still open, like any other. If it replaces one that was read, the rows of both count.
 - An original that has gained or changed rows during the run stays, and is reported, unless the run had already found that it may still be uploading. One that the system says is open for writing stays, and is reported.
 - The inbox and the archive can't be inside one another. A run that finds either in use by an `--apply` exits with 2 at once, and so does an `--apply` that finds a preview running.
 - An ARCHIVE that's a link to nothing counts as missing.

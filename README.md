@@ -59,6 +59,8 @@ Rows that disagree at a half hour's highest revision hold that meter's month ope
 
 **Upload under a hidden name, and rename the file when it's whole.** `--apply` leaves a file that's still open for writing, but the system can only tell it so on a local disk, and for the user's own files unless that's root. Where it can't say, an original stays if its modification time is less than 30 minutes from now, either way. That goes by the clock, whatever `--today` says. Its rows count, it's listed as one that "may still be uploading", which isn't an error, and a later run removes it. **An upload that's paused for longer than that can still be removed, and its later rows lost.** So can one whose modification time is that far off, as on a network disk whose clock is wrong.
 
+A run lists the inbox again after reading it, and reads the files that it hasn't met. So if a delivery or its folder is moved once within the inbox during a run, its rows count once, or else the run gives an error and exits with 1. A new arrival counts in that run or the next. **A delivery that's moved twice during a run can still be passed over without a word,** and a move of its folder counts as one of those. So can one that's moved to a name that no delivery has, such as a hidden one, and any on a disk that doesn't give each file its own inode number.
+
 If the folders are on a network disk, run the command from one machine only, since its locks may not reach the others.
 
 A preview can't foresee that the disk will refuse a step, as when it's full, that an upload will still be open, or that a disk which ignores case will give the meters `A1` and `a1` one file. `--apply` reports those, and leaves their originals. It also judges the 30 minutes afresh, so it may remove a file that an earlier preview left as still uploading.
@@ -164,7 +166,7 @@ Nor do the proofs cover what a crash or another program does to the files during
 - What the report prints, including its numbers and the order of its changes, and that a preview says just what `--apply` then does.
 - That a chosen meter's files and state are the same in every detail as without `--meter`, which originals such a run counts, and that it refuses an impossible ID.
 - Which meters a statement lists without `--meter`, that it calls none damaged without cause, that it's given the operator's folders, month and date, and what it prints and its exit code.
-- Recovery from kills, power cuts and disk errors, runs at the same time, and deliveries that arrive during a run. The scripts that play a disk like NFS, and a system that can't say whether a file is open, need `strace`, and are skipped without it.
+- Recovery from kills, power cuts and disk errors, runs at the same time, and deliveries that arrive or are moved during a run. The scripts that play a disk like NFS, and a system that can't say whether a file is open, need `strace`, and are skipped without it.
 - That a preview's time doesn't grow with the square of its input, and that a statement for 2,000 roofs takes seconds.
 
 Generated histories are compared with a simple model, down to each line of the report and each byte of the archive. They have previews, statements, corrections, complete months, bad deliveries, files that were taken out or left by a crash, a name that's near the disk's limit, files of several ages, a user who can't be told whether they're open, swapped folders, each choice of meters, and three waiting periods. Each `--apply` in them with the folders in order follows a preview. It has to remove exactly the originals that the preview named, and change no other files but the named monthly ones and their ledgers.

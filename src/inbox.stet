@@ -35,17 +35,17 @@ fn is_delivery(entry: io.Entry) -> Bool {
     and source_name(entry.name).lower_ascii().ends_with(".csv")
 }
 
-fn read_rows(folder: io.Folder, name: Str) -> List<Row> {
+// `name` is the file's name in the inbox.
+fn read_rows(file: io.File, name: Str) -> List<Row> {
   claim if succeeds {
-    any io.Folder.read(source, path, _) returned contents {
-      source.name == folder.name
-        and path == name
+    any io.File.read_all(source, _) returned contents {
+      source.name == file.name
         and readings.parse_rows(source_name(name), contents) returns rows
         and rows == result
     }
   }
 
-  readings.parse_rows(source_name(name), folder.read(name))
+  readings.parse_rows(source_name(name), file.read_all())
 }
 
 pub spec fn is_sorted_into_months(rows: Map<MeterMonth, List<Row>>) -> Bool {
@@ -83,7 +83,31 @@ fn Contents.add(edit self, file: io.Entry, take rows: List<Row>, chosen: Choice)
   @originals.push(Original { name: file.name, modified: file.stat.modified.moment(), months })
 }
 
+// Returns the deliveries in the folder and below it, and notes what else is there now.
+fn Contents.list_deliveries(edit self, folder: io.Folder) -> List<io.Entry> {
+  var entries = folder.walk(
+    enter: name => not is_hidden(name),
+    on_failure: (_, e) => @problems.push(e.unquoted()),
+  )
+
+  @other_files = entries.count(entry => not is_delivery(entry) and entry.stat.kind is not :folder)
+  entries.retain(entry => is_delivery(entry))
+  entries
+}
+
+// A file keeps this when it's moved or renamed.
+data FileId { device: Int, inode: Int }
+
+fn id_of(stat: io.Stat) -> FileId { FileId { device: stat.device, inode: stat.inode } }
+
+fn was_written_since(file: io.Entry, start: Moment) -> Bool {
+  start < file.stat.modified.moment() <= Clock.now()
+}
+
 // Reads every delivery in the folder and below it. One that can't be read gives no rows at all.
+//
+// A walk can miss a file that's being moved. So the inbox is looked through twice, the second time
+// for the files that the first didn't open. One that moves only once stays put for one whole look.
 pub fn scan(folder: io.Folder, chosen: Choice) -> Contents {
   claim if succeeds { is_sorted_into_months(result.rows) }
   claim if succeeds {
@@ -99,30 +123,43 @@ pub fn scan(folder: io.Folder, chosen: Choice) -> Contents {
     }
   }
 
-  var contents = Contents {}
-  entries = folder.walk(
-    enter: name => not is_hidden(name),
-    on_failure: (_, e) => contents.problems.push(e.unquoted()),
-  )
+  started = Clock.now()
+  var contents = Contents {}, opened = Set<FileId>()
+  for is_second_look in [false, true] {
+    var entries = contents.list_deliveries(folder)
+    if is_second_look {
+      entries.retain(entry => not opened.has(id_of(entry.stat)))
 
-  for entry in entries {
-    if not is_delivery(entry) {
-      if entry.stat.kind is not :folder { contents.other_files += 1 }
-      continue
+      // An original whose name another file has taken can't be cleared, though its rows count.
+      names = Set.of(entries.map(entry => entry.name[..]))
+      contents.originals.retain(original => not names.has(original.name))
     }
 
-    rows = read_rows(folder, entry.name) catch failure {
-      contents.problems.push(match failure {
-        readings.Malformed(e) => "{folder.name_of(entry.name)}: {e}"
-        io.Error(e) => e.unquoted()
-      })
+    for entry in entries {
+      rows = {
+        file = folder.open(entry.name)
+        id = id_of(file.stat())
 
-      continue
+        // A file that has been read may have been moved over the one that was listed.
+        if id != id_of(entry.stat) and opened.has(id) { continue }
+        opened.add(id)
+        read_rows(file, entry.name)
+      } catch failure {
+        contents.problems.push(match failure {
+          // An upload that began during the run may not be whole yet, and is left for the next.
+          readings.Malformed(_) if is_second_look and was_written_since(entry, started) => continue
+          readings.Malformed(e) => "{folder.name_of(entry.name)}: {e}"
+          io.Error(e) => e.unquoted()
+        })
+
+        continue
+      }
+
+      contents.add(entry, rows, chosen)
     }
-
-    contents.add(entry, rows, chosen)
   }
 
+  contents.problems = Set.of(contents.problems).keys()  // Both looks may have met the same one.
   contents
 }
 
@@ -137,7 +174,7 @@ fn is_recent(modified: Moment) -> Bool { (Clock.now() - modified).abs() < upload
 fn remove_if_accounted(folder: io.Folder, name: Str, accounted: Accounted) -> Clearance {
   claim before io.Folder.remove(within, removed, _) {
     last read_rows(source, checked) returned rows
-      and source.name == within.name
+      and source.name == within.name_of(removed)
       and checked == removed
       and every row in rows { accounted.rows.has(row) }
   }
@@ -147,7 +184,7 @@ fn remove_if_accounted(folder: io.Folder, name: Str, accounted: Accounted) -> Cl
 
   is_open = folder.is_open_for_writing(name)
   if is_open == true { return :changed }
-  rows = read_rows(folder, name) catch readings.Malformed(_) { return :changed }
+  rows = read_rows(folder.open(name), name) catch readings.Malformed(_) { return :changed }
   if not rows.all(row => accounted.rows.has(row)) { return :changed }
 
   // This comes after the read, so that it notices a row that was written during it.

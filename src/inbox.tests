@@ -34,6 +34,12 @@ test "hidden files, links and other kinds of file aren't deliveries" {
   expect scan(folder, :all) == Contents { other_files: 4 }
 }
 
+test "each name of a file with hard links is a delivery" {
+  folder = inbox_with([("1.csv", one_row)])
+  file_details.make_hard_link("inbox/1.csv", "inbox/2.csv")
+  expect scan(folder, :all).originals.map(original => original.name) == ["1.csv", "2.csv"]
+}
+
 test "what can't be read is reported, and the rest is still read" {
   folder = inbox_with([
     ("bad.csv", "{one_row}oops\n"),
@@ -53,7 +59,7 @@ test "what can't be read is reported, and the rest is still read" {
 
 test "an original is cleared only if it still has just the rows that were accounted for" {
   folder = inbox_with([("1.csv", one_row)])
-  rows = read_rows(folder, "1.csv")
+  rows = read_rows(folder.open("1.csv"), "1.csv")
   original = scan(folder, :all).originals[0]
   var accounted = Accounted.new()
   expect clear(folder, original, accounted) == :changed
@@ -84,7 +90,7 @@ test "where the system can't say, a file that changed within 30 minutes of now i
   )
 
   folder = inbox_with([("1.csv", one_row)])
-  rows = read_rows(folder, "1.csv")
+  rows = read_rows(folder.open("1.csv"), "1.csv")
   key = rows[0].reading.meter_month()
   var accounted = Accounted.new()
   accounted.store(io.Folder.open_or_create("archive"), key, resolution.resolve(rows), rows)

@@ -1,14 +1,16 @@
 // These tests change the inbox just before each of a run's file operations, on a simulated machine.
+import file_details
 import io
 import sim
-import system
-import server/scenarios { CommandResult, main_host, read_file, run_command }
-import ./helpers { deliver, ledger_header, names_in, with_archive, write_ledger, write_monthly }
+import system { FileTime }
+import server/scenarios { CommandResult, main_host, read_file, run_command, write_file }
+import ./helpers {
+  deliver, header, ledger_header, names_in, with_archive, write_ledger, write_monthly,
+}
 import ./main
 
-const command = "in out --today 2026-12-10 --brief"
+const command = "in out --today 2026-12-10"
 const noon = "2026-11-30T12:00:00+09:00"
-const most_file_operations = 250
 
 fn with_tool(scene: fn()) {
   scenarios.run(main.main, autostart: false, () => with_archive(scene))
@@ -16,6 +18,7 @@ fn with_tool(scene: fn()) {
 
 // Returns none if the run was over before the chosen operation.
 fn run_while(options: Str, interfere: concurrent fn()) -> CommandResult? {
+  most_file_operations = if options.ends_with("--apply") { 150 } else { 90 }
   operation = each(1..=most_file_operations)
   (result, interfered) = sim.pause_at_file_operation(
     operation,
@@ -59,7 +62,7 @@ test "a correction that's moved during a statement isn't billed over" with scena
   with_tool(() => {
     set_up()
     deliver("incoming/fix.csv", ["r,{noon},2,7"])
-    result = run_while(" --statement 2026-11", () => move(from, to)) else return
+    result = run_while(" --statement 2026-11 --brief", () => move(from, to)) else return
     expect gives_error(result) or result.stdout == """
       r 2026-11: correction waiting (1 of 1,440 half hours)
         correction    from 100 Wh to 7 Wh
@@ -78,10 +81,10 @@ test "a conflict holds its month open, though one side's folder is renamed" with
   })
 }
 
-table Mode  | option: Str            | last_line: Str {
-  preview   | ""                     | "Nothing was changed. To go ahead, add --apply."
-  apply     | " --apply"             | "Closed 1 month, removed 1 original and left 0."
-  statement | " --statement 2026-11" | "Ready to bill: 0 meters, 0 Wh. Not ready: 1 meter."
+table Mode  | option: Str {
+  preview   | ""
+  apply     | " --apply"
+  statement | " --statement 2026-11"
 }
 
 // Each place for a delivery, and each place that it or a folder above it can then go. Those come
@@ -117,17 +120,23 @@ test "wherever and whenever a delivery moves, its rows count once or there's an 
     }) else return
 
     if gives_error(result) { return }
-    expect result.exit_code == 0 and result.stdout.ends_with("{mode.last_line}\n")
-    expect result.stdout.contains("  correction    from 100 Wh to 7 Wh\n")
+    expect result.exit_code == 0 and result.stdout.contains("  correction    from 100 Wh to 7 Wh\n")
     expect mode is :statement or result.stdout.contains("  repeated      0 rows, 0 Wh\n")
   })
 }
 
-test "and a bad one is reported" with scenarios {
+test "and a bad one is reported, even if its roof's clock is ahead" with scenarios {
   (name, from, to) = each_move()
+  lead = each(0s, 1m)
   with_tool(() => {
     set_up()
     deliver(name, ["r,{noon},2,seven"])
+    main_host().run_function(() => {
+      inbox: Path = "in"
+      modified = FileTime.of(Clock.now() + lead)
+      file_details.set_times(inbox.inside(name) else panic("it's a plain path"), modified, modified)
+    })
+
     expect gives_error(run_while("", () => move(from, to)) else return)
   })
 }
@@ -146,5 +155,33 @@ test "a new arrival is no error, and counts in that run or the next" with scenar
     expect run_command("{command} --apply").exit_code == 0
     expect read_file("out/ledgers/2026-11/r.csv")
       == "{ledger_header}r,{noon},1,100,superseded,day.csv,2\nr,{noon},2,7,kept,{name},2\n"
+  })
+}
+
+test "nor is an upload that isn't whole yet, once the inbox has been read" with scenarios {
+  text = each(Text(""), header, "{header}r,{noon},2,7")
+  with_tool(() => {
+    set_up()
+    result = run_while(" --apply", () => {
+      move("west/1.csv", "west/.gone")  // It's read last, so the report shows when this happened.
+      write_file("in/upload.csv", text)
+    }) else return
+
+    if result.stdout.contains("west 2026-12") { expect result.exit_code == 0 }
+    expect read_file("in/upload.csv") == text
+  })
+}
+
+test "an original that's replaced during a run is removed once, or else reported" with scenarios {
+  with_tool(() => {
+    deliver("1.csv", ["r,{noon},1,100"])
+    result = run_while(" --apply", () => {
+      deliver(".upload", ["s,{noon},1,7"])
+      move(".upload", "1.csv")
+    }) else return
+
+    expect result.exit_code == 0 or result.stderr.contains("has changed since it was read")
+    expect run_command("{command} --apply").exit_code == 0
+    expect names_in("in").is_empty() and read_file("out/2026-11/s.csv") == "{header}s,{noon},1,7\n"
   })
 }

@@ -139,7 +139,7 @@ pub fn write(outcome: Outcome, style: Style, add: fn([u8]) fails io.Error) {
     add(line(heading(key, month, style)))
     for text in details(key, month, style) { add(line("  {text}")) }
     if style.is_brief or month.state is not :closed(_, _) { continue }
-    for text in originals[key] { add(line("  {text}")) }
+    for text in originals.get(key) else [] { add(line("  {text}")) }
   }
 
   for text in summary(outcome, style) { add(line(text)) }
