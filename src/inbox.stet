@@ -123,6 +123,15 @@ pub fn scan(folder: io.Folder, chosen: Choice) -> Contents {
     }
   }
 
+  // There may be a correction behind any link, so only one with a hidden name goes unreported.
+  claim if succeeds and result.problems.is_empty() {
+    every io.Folder.walk returned entries {
+      every entry in entries {
+        if entry.stat.kind is :link { entry.name.starts_with(".") or entry.name.contains("/.") }
+      }
+    }
+  }
+
   started = Clock.now()
   var contents = Contents {}, opened = Set<FileId>()
   for is_second_look in [false, true] {

@@ -1,7 +1,8 @@
 // These tests run the real main with symbolic links, on a simulated machine.
 import file_details
+import io
 import server/scenarios { CommandResult, main_host, write_file }
-import ./helpers { header, run_unchanging, write_ledger, write_monthly }
+import ./helpers { deliver, header, preview_and_apply, run_unchanging, write_ledger, write_monthly }
 import ./main
 
 const command = "in out --today 2026-12-10"
@@ -40,5 +41,48 @@ test "a statement reports a roof's folder that's a link" with scenarios {
 
     expect run_unchanging("{command} --statement 2026-11 --brief")
       == CommandResult { exit_code: 1, stdout, stderr: complaint("r") }
+  })
+}
+
+fn is_link(name: Str) -> Bool {
+  main_host().run_function(() => io.Folder.open_to_read(".").stat(name)?.kind is some(:link))
+}
+
+test "any link is reported once by every kind of run, and makes no other difference"
+    with scenarios {
+  name = each("link", "fix.csv", "fix.csv.clearing", "ledgers", "s/link", "s/2.csv")
+  target: Path = each("/here/roof", "/here/roof/fix.csv", "/here/out/ledgers", ".", "nowhere")
+  meters = each("", " --meter s", " --meter nobody")
+  with_tool(() => {
+    set_up()
+    deliver("s/1.csv", ["s,{noon},1,5"])
+    (preview, statement) = ("{command}{meters}", "{command}{meters} --statement 2026-11")
+    (previewed, stated) = (run_unchanging(preview).stdout, run_unchanging(statement).stdout)
+
+    make_link("in/{name}", target)
+    stderr = complaint(name)
+    expect run_unchanging(statement) == CommandResult { exit_code: 1, stdout: stated, stderr }
+    expect preview_and_apply(preview) == CommandResult { exit_code: 1, stdout: previewed, stderr }
+    expect is_link("in/{name}")
+  })
+}
+
+test "a hidden link is only counted, and one in a hidden folder isn't seen" with scenarios {
+  with_tool(() => {
+    set_up()
+    write_file("in/.late/readme.txt", "")
+    for name in ["in/.r", "in/.late/r"] { make_link(name, "/here/roof") }
+    result = preview_and_apply(command)
+    expect result.exit_code == 0 and result.stdout.starts_with("Ignored 2 other files")
+  })
+}
+
+test "INBOX and ARCHIVE themselves may be links" with scenarios {
+  with_tool(() => {
+    set_up()
+    make_link("inbox", "roof")
+    make_link("archive", "out")
+    expect scenarios.run_command("inbox archive --today 2026-12-10 --apply").exit_code == 0
+    expect scenarios.read_file("out/2026-11/r.csv") == "{header}r,{noon},2,7\n"
   })
 }

@@ -214,6 +214,11 @@ fn complain(message: Str) {
 }
 
 fn main() -> u8 {
+  // No kind of run says that all is well if something in the inbox couldn't be read.
+  claim if result == 0 {
+    every inbox.scan returned contents { contents.problems.is_empty() }
+  }
+
   options = cli.read<Options>(program_name) catch e { return cli.report(e) }
   findings = run(options) catch failure {
     complain(match failure {
