@@ -21,7 +21,7 @@
 14. With `--meter`, no other meter's monthly file or ledger is made or changed.
 15. A chosen meter's monthly files, ledgers and state are just what they would be without `--meter`.
 16. A run whose ARCHIVE is missing changes nothing.
-17. A run never exits with 0 having passed over a delivery that was in the inbox throughout and moved at most once.
+17. A run never exits with 0 having passed over a visible link, or a delivery that was in the inbox throughout and moved at most once.
 
 ## Other rules
 - A higher revision settles a conflict. Two readings that disagree at revision 1 are both superseded by revision 2, and the month can close.
@@ -35,7 +35,7 @@
 - A conflict with a month that has already closed leaves that month's files as they were, and its new deliveries in the inbox.
 - A month is left alone and reported if its monthly file has a reading that its ledger lacks, or if the ledger contradicts itself. A monthly file that's missing or behind is made again when the month next has a row in the inbox.
 - A preview or `--apply` looks only at months that have a row in the inbox. A closed month is listed again while one of its originals stays, but a file that wouldn't change isn't rewritten.
-- Hidden files and folders, links and files that aren't `.csv` are ignored. The inbox's folders are never removed.
+- Hidden files, folders and links, and files that aren't `.csv` are ignored. The inbox's folders are never removed.
 - An original is renamed to `NAME.clearing` just before it's removed, with another `.clearing` for as long as that name is taken. One that a crash or a disk error leaves so is still a delivery.
 - An original whose name has no room for that, as at 247 bytes or more, stays and is reported, in a preview too. Its rows count. That's so even if it may still be uploading.
 - A delivery that's moved after it was read counts under its old name, so a later run records its rows as repeats if it stays. A copy, as when it's moved to another disk, is a new delivery.
@@ -50,7 +50,7 @@
 - A statement compares a monthly file's readings, with their revisions, and not its bytes. They have to be in order of time, whatever the order of the ledger's rows.
 - A statement goes by the names in a month's folders, so a link or a folder that's named `METER.csv` lists that meter. In the statement's own month it's damage, as is a file that can't be read.
 - A file or a link in place of either month's folder, or of `ledgers`, counts as a folder that can't be listed.
-- Damage or a conflict in another month makes no difference to a statement, but any bad delivery gives it exit code 1.
+- Damage or a conflict in another month makes no difference to a statement, but any bad delivery or link gives it exit code 1.
 - With `--meter`, an original that stays for another meter's rows counts as left, and isn't an error. Its line names a chosen meter's month that's still open if there is one, or else the first of the other meters' months.
 - With `--meter`, a statement still exits with 2 if an archive folder for either month can't be listed.
 - In a file name that isn't UTF-8, such as one in Shift JIS, each bad byte is shown as U+FFFD, and is recorded in the ledger as U+10FE00 plus the byte.

@@ -44,6 +44,8 @@ It exits with 0 if all is well, even if months are still waiting. 1 means that s
 
 A **delivery** is any `.csv` file in the inbox or below it, in UTF-8, with the header `meter,start,revision,wh` and a line ending after every row. `meter` is made of up to 244 ASCII letters, digits, `-` and `_`. `start` is an RFC 3339 time on the half hour, with any offset. `revision` and `wh` are whole numbers from 0 up.
 
+A symbolic link in or below the inbox is never followed or removed. Unless its name or its folder's is hidden, every run reports it as it does a bad delivery, with exit code 1. INBOX and ARCHIVE themselves may be links.
+
 A meter's month, in Japan's time, closes once it's over and has every half hour, or once its waiting period has passed. It then has two files in the archive:
 
 - `2026-11/roof-17.csv`, the **monthly file**, has the kept readings in order of time, in the same format as a delivery.
@@ -97,9 +99,9 @@ A meter's state is the first of these that applies, and only the last is ready:
 | `correction waiting` | It has changes, which follow. The next `--apply` merges them. |
 | `ready to bill, 1,205 Wh` | That's its monthly file's total. |
 
-Each `missing` line is a longest run of half hours with no reading, given by its first and last starts. Only days before today in Japan count. Gaps don't hold a meter back. **Nor does a bad delivery,** though it may have a correction in it, so look at the errors before you bill.
+Each `missing` line is a longest run of half hours with no reading, given by its first and last starts. Only days before today in Japan count. Gaps don't hold a meter back. **Nor does a bad delivery or a link,** though it may have a correction in it, so look at the errors before you bill.
 
-A statement reads, locks and refuses folders as a preview does. `--wait-days` makes no difference to it. It exits with 1 for damage, a conflict or a bad delivery. It exits with 2, and prints no statement, if the month is malformed, if `--apply` is also given, or if an archive folder for either month is there but can't be listed.
+A statement reads, locks and refuses folders as a preview does. `--wait-days` makes no difference to it. It exits with 1 for damage, a conflict, a bad delivery or a link. It exits with 2, and prints no statement, if the month is malformed, if `--apply` is also given, or if an archive folder for either month is there but can't be listed.
 
 On a test machine, a statement of 2,000 closed months took 4 seconds. It also reads the whole inbox, which added 9 seconds for 864,000 files.
 
@@ -113,7 +115,7 @@ A preview or `--apply` lists only those meters' months, and its last line counts
 
 **A delivery that also has another meter's rows stays in the inbox,** since removing it could lose them. The chosen meters' rows in it are merged, and it's listed as staying until the other meter's month closes. Even if that has closed before, the file goes only when one run closes all of its months: one without `--meter`, or with each of its meters.
 
-Another meter's conflict or damage isn't reported, and doesn't affect the exit code. Any bad delivery still is, with exit code 1. An ID that no delivery could have gives exit code 2, and every other refusal still applies.
+Another meter's conflict or damage isn't reported, and doesn't affect the exit code. Any bad delivery or link still is, with exit code 1. An ID that no delivery could have gives exit code 2, and every other refusal still applies.
 
 The whole inbox is still read and locked. On a test machine, a run for one roof among 750,000 files took 7 seconds and 110 MB.
 
@@ -136,6 +138,7 @@ Nor do the proofs cover what a crash or another program does to the files during
 - An original is deleted only once it has a name that ends in `.clearing`. It's given such a name only if no file had it a moment before.
 - An original is deleted only after the system has said that it isn't open for writing. Where the system can't say, its modification time has to be at least 30 minutes from the clock.
 - No run makes the folder ARCHIVE.
+- No run exits with 0 if a listing of the inbox showed a link that isn't hidden. That the listings cover the whole inbox, and that the error names the link, are only tested.
 - No delivery is read until a search of INBOX has found no ledger. The search itself is only tested.
 
 **Proved of corrections and statements:**

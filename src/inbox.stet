@@ -16,7 +16,7 @@ pub data Original { name: Text, modified: Moment, months: List<MeterMonth> }
 pub data Contents {
   originals: List<Original> = [],
   rows: Map<MeterMonth, List<Row>> = Map(),
-  problems: List<Text> = [],  // a message for each file or folder that couldn't be read
+  problems: List<Text> = [],  // a message for each link, and what couldn't be read
   other_files: Int = 0,
 }
 
@@ -83,14 +83,35 @@ fn Contents.add(edit self, file: io.Entry, take rows: List<Row>, chosen: Choice)
   @originals.push(Original { name: file.name, modified: file.stat.modified.moment(), months })
 }
 
+spec fn met_no_visible_link() -> Bool {
+  every io.Folder.walk returned entries {
+    every entry in entries {
+      if entry.stat.kind is :link { entry.name.starts_with(".") or entry.name.contains("/.") }
+    }
+  }
+}
+
 // Returns the deliveries in the folder and below it, and notes what else is there now.
 fn Contents.list_deliveries(edit self, folder: io.Folder) -> List<io.Entry> {
+  claim identical(@rows, old @rows)
+  claim if succeeds and @problems.is_empty() {
+    (old @problems).is_empty() and met_no_visible_link()
+  }
+
   var entries = folder.walk(
     enter: name => not is_hidden(name),
     on_failure: (_, e) => @problems.push(e.unquoted()),
   )
 
-  @other_files = entries.count(entry => not is_delivery(entry) and entry.stat.kind is not :folder)
+  @other_files = 0
+  for entry in entries {
+    if entry.stat.kind is :link and not is_hidden(entry.name) {
+      @problems.push("{folder.name_of(entry.name)}: it's a link, which isn't followed")
+    } else if entry.stat.kind is not :folder and not is_delivery(entry) {
+      @other_files += 1
+    }
+  }
+
   entries.retain(entry => is_delivery(entry))
   entries
 }
@@ -124,17 +145,13 @@ pub fn scan(folder: io.Folder, chosen: Choice) -> Contents {
   }
 
   // There may be a correction behind any link, so only one with a hidden name goes unreported.
-  claim if succeeds and result.problems.is_empty() {
-    every io.Folder.walk returned entries {
-      every entry in entries {
-        if entry.stat.kind is :link { entry.name.starts_with(".") or entry.name.contains("/.") }
-      }
-    }
-  }
+  claim if succeeds and result.problems.is_empty() { met_no_visible_link() }
 
   started = Clock.now()
   var contents = Contents {}, opened = Set<FileId>()
   for is_second_look in [false, true] {
+    invariant if contents.problems.is_empty() { met_no_visible_link() }
+
     var entries = contents.list_deliveries(folder)
     if is_second_look {
       entries.retain(entry => not opened.has(id_of(entry.stat)))
@@ -145,6 +162,8 @@ pub fn scan(folder: io.Folder, chosen: Choice) -> Contents {
     }
 
     for entry in entries {
+      invariant if contents.problems.is_empty() { met_no_visible_link() }
+
       rows = {
         file = folder.open(entry.name)
         id = id_of(file.stat())

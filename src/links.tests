@@ -1,7 +1,7 @@
 // These tests run the real main with symbolic links, on a simulated machine.
 import file_details
 import io
-import server/scenarios { CommandResult, main_host, write_file }
+import server/scenarios { CommandResult, main_host, read_file, run_command, write_file }
 import ./helpers { deliver, header, preview_and_apply, run_unchanging, write_ledger, write_monthly }
 import ./main
 
@@ -82,7 +82,7 @@ test "INBOX and ARCHIVE themselves may be links" with scenarios {
     set_up()
     make_link("inbox", "roof")
     make_link("archive", "out")
-    expect scenarios.run_command("inbox archive --today 2026-12-10 --apply").exit_code == 0
-    expect scenarios.read_file("out/2026-11/r.csv") == "{header}r,{noon},2,7\n"
+    expect run_command("inbox archive --today 2026-12-10 --apply").exit_code == 0
+    expect read_file("out/2026-11/r.csv") == "{header}r,{noon},2,7\n"
   })
 }

@@ -141,6 +141,19 @@ test "and a bad one is reported, even if its roof's clock is ahead" with scenari
   })
 }
 
+test "so is a link that's moved" with scenarios {
+  to = each("a", "z", "east/a", "west/z")
+  with_tool(() => {
+    set_up()
+    main_host().run_function(() => {
+      io.make_folders("in/new")
+      file_details.make_symlink("/here/out", "in/new/link")
+    })
+
+    expect gives_error(run_while("", () => move("new/link", to)) else return)
+  })
+}
+
 test "a new arrival is no error, and counts in that run or the next" with scenarios {
   (name, mode) = (each("a.csv", "west/2.csv", "new/1.csv", "east/1.csv"), each(Mode.all))
   with_tool(() => {
