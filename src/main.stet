@@ -63,6 +63,11 @@ claim before inbox.scan(folder, _) {
   last archive.find_ledger(searched) returned none and searched.name == folder.name
 }
 
+// Anyone can put a huge file in the inbox, so only the archive's files are read without a limit.
+claim never uses io.Folder.read except [archive.read_if_present, archive.save]
+claim before io.File.read_all(_, max_bytes) { max_bytes == 250_000_000 }
+claim before io.File.reader(_, _, max_bytes) { max_bytes <= 250_000_000 }
+
 // A month is planned from all that the inbox has for it, so no conflict is overlooked.
 claim before plan.plan_month(key, _, delivered, _) {
   last inbox.scan returned contents and contents.rows.get(key) is some(rows) and rows == delivered

@@ -25,3 +25,26 @@ check_refused() {
 }
 
 check_refused big.csv 1T
+check_refused big.csv 250000001
+check_refused roof/big.CSV.clearing 1T
+check_refused ledgers/2026-11/big.csv 1T  # It's also read to see whether INBOX is an archive.
+
+# Prints a file of exactly the given size, whose one reading is padded with zeros.
+padded() {
+  printf '%s\n%s' $header "r,$noon,1,"
+  head -c $(($1 - ${#header} - ${#noon} - 10)) /dev/zero | tr '\0' 0
+  echo 100
+}
+
+# One of exactly the largest size is read.
+rm -rf inbox archive
+mkdir inbox archive
+padded 250000000 > inbox/largest.csv
+test "$(wc -c < inbox/largest.csv)" -eq 250000000
+"$PROGRAM" inbox archive --today 2026-12-10 --apply > report
+test -z "$(ls -A inbox)"
+
+# The archive's files have no such limit.
+padded 250000001 > archive/2026-11/r.csv
+"$PROGRAM" inbox archive --today 2026-12-10 --statement 2026-11 > report
+grep -q 'ready to bill, 100 Wh' report
