@@ -42,7 +42,7 @@ It exits with 0 if all is well, even if months are still waiting. 1 means that s
 
 ## The files
 
-A **delivery** is any `.csv` file in the inbox or below it, in UTF-8, with the header `meter,start,revision,wh` and a line ending after every row. `meter` is made of up to 244 ASCII letters, digits, `-` and `_`. `start` is an RFC 3339 time on the half hour, with any offset. `revision` and `wh` are whole numbers from 0 up.
+A **delivery** is any `.csv` file in the inbox or below it, in UTF-8, with the header `meter,start,revision,wh` and a line ending after every row. It can have up to 250,000,000 bytes, and a larger one is a bad delivery, whatever it holds. `meter` is made of up to 244 ASCII letters, digits, `-` and `_`. `start` is an RFC 3339 time on the half hour, with any offset. `revision` and `wh` are whole numbers from 0 up.
 
 A symbolic link in or below the inbox is never followed or removed. Unless its name or its folder's is hidden, every run reports it as it does a bad delivery, with exit code 1. INBOX and ARCHIVE themselves may be links.
 
@@ -67,7 +67,7 @@ If the folders are on a network disk, run the command from one machine only, sin
 
 A preview can't foresee that the disk will refuse a step, as when it's full, that an upload will still be open, or that a disk which ignores case will give the meters `A1` and `a1` one file. `--apply` reports those, and leaves their originals. It also judges the 30 minutes afresh, so it may remove a file that an earlier preview left as still uploading.
 
-If a run is interrupted, run it again. It holds the inbox's rows in memory: on a test machine, 750,000 files (500 roofs for a month) took 400 MB, 10 seconds to preview and 100 seconds to apply.
+If a run is interrupted, run it again. It holds the inbox's rows in memory: on a test machine, 750,000 files (500 roofs for a month) took 400 MB, 10 seconds to preview and 100 seconds to apply. One delivery of the largest size took 2.4 GB, and one that was all commas took 6 GB to refuse.
 
 ## Corrections
 
@@ -138,6 +138,7 @@ Nor do the proofs cover what a crash or another program does to the files during
 - An original is deleted only once it has a name that ends in `.clearing`. It's given such a name only if no file had it a moment before.
 - An original is deleted only after the system has said that it isn't open for writing. Where the system can't say, its modification time has to be at least 30 minutes from the clock.
 - No run makes the folder ARCHIVE.
+- A delivery is read with a limit of 250,000,000 bytes. That a larger one is reported, and the run goes on, is only tested.
 - No run exits with 0 if a listing of the inbox showed a link that isn't hidden. That the listings cover the whole inbox, and that the error names the link, are only tested.
 - No delivery is read until a search of INBOX has found no ledger. The search itself is only tested.
 

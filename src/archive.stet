@@ -29,9 +29,12 @@ fn parse_monthly_name(name: Str) -> MeterMonth? {
   MeterMonth { month: try YearMonth.parse(month), meter }
 }
 
+// This is ample for a ledger's header, however it's quoted.
+const max_header_bytes = 4096
+
 fn starts_like_ledger(folder: io.Folder, name: Str) -> Bool {
   file = folder.open(name)
-  var reader = file.reader()
+  var reader = file.reader(max_bytes: max_header_bytes)
   reader.read_line() is some(line) and ledger.is_header(line)
 }
 

@@ -7,6 +7,8 @@ import ./readings { Choice, MeterMonth, Row }
 // taken. If a crash leaves it so, it's still a delivery, and its rows still go by the old name.
 const set_aside_suffix = ".clearing"
 
+const max_delivery_bytes = 250_000_000
+
 // Where the system can't say whether a file is open, an upload is over once it's this long idle.
 const upload_pause = 30m
 
@@ -45,7 +47,7 @@ fn read_rows(file: io.File, name: Str) -> List<Row> {
     }
   }
 
-  readings.parse_rows(source_name(name), file.read_all())
+  readings.parse_rows(source_name(name), file.read_all(max_delivery_bytes))
 }
 
 pub spec fn is_sorted_into_months(rows: Map<MeterMonth, List<Row>>) -> Bool {
@@ -177,6 +179,8 @@ pub fn scan(folder: io.Folder, chosen: Choice) -> Contents {
           // An upload that began during the run may not be whole yet, and is left for the next.
           readings.Malformed(_) if is_second_look and was_written_since(entry, started) => continue
           readings.Malformed(e) => "{folder.name_of(entry.name)}: {e}"
+          io.Error(e) if e.reason is :too_large => "{folder.name_of(entry.name)}: "
+            + "a delivery can't have more than {max_delivery_bytes.with_commas()} bytes"
           io.Error(e) => e.unquoted()
         })
 
@@ -212,7 +216,13 @@ fn remove_if_accounted(folder: io.Folder, name: Str, accounted: Accounted) -> Cl
 
   is_open = folder.is_open_for_writing(name)
   if is_open == true { return :changed }
-  rows = read_rows(folder.open(name), name) catch readings.Malformed(_) { return :changed }
+  rows = read_rows(folder.open(name), name) catch failure {
+    match failure {
+      readings.Malformed(_) => return :changed
+      io.Error(e) => if e.reason is :too_large { return :changed } else { fail e }
+    }
+  }
+
   if not rows.all(row => accounted.rows.has(row)) { return :changed }
 
   // This comes after the read, so that it notices a row that was written during it.
@@ -249,6 +259,7 @@ fn set_aside_name(folder: io.Folder, name: Str) -> Text {
 // Returns the file's new name. Only the run that has the inbox's lock makes such names, so one
 // that's free stays free.
 fn move_aside(folder: io.Folder, name: Str) -> Text {
+  claim if succeeds { result.ends_with(set_aside_suffix) }
   claim before io.Folder.rename(within, _, to, _, into) {
     last io.Folder.exists(source, checked) returned false
       and source.name == within.name

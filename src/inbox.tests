@@ -78,6 +78,14 @@ test "an original is cleared only if it still has just the rows that were accoun
   expect folder.list_names().is_empty()
 }
 
+test "nor if it has grown too large to read" {
+  folder = inbox_with([("1.csv", one_row)])
+  original = scan(folder, :all).originals[0]
+  folder.open_to_write("1.csv").resize(250_000_001)
+  expect clear(folder, original, Accounted.new()) == :changed
+  expect folder.list_names() == ["1.csv"]
+}
+
 test "where the system can't say, a file that changed within 30 minutes of now isn't touched" {
   sim.set_max_delay(0ms)  // The clock stands still, so that the ages are exact.
   (age, is_recent) = each(
