@@ -302,3 +302,42 @@ test "a run for one meter and another at the same time act as if they took turns
     ])
   })
 }
+
+test "a shared delivery isn't said to wait for a month that has closed" with scenarios {
+  with_tool(() => {
+    deliver("shared.csv", ["a,{noon},1,100", "b,{noon},1,200"])
+    for (meter, wh) in [("a", 100), ("b", 200)] {
+      stdout = """
+        {meter} 2026-11: closed, past its waiting period (1 of 1,440 half hours)
+          monthly file  2026-11/{meter}.csv
+          kept          1 row, {wh} Wh
+          repeated      0 rows, 0 Wh
+          superseded    0 rows, 0 Wh
+          leaves        shared.csv, which also has another meter's rows
+        Closed 1 month, removed 0 originals and left 1.
+
+        """
+
+      expect run_command("{command} --meter {meter} --apply") == CommandResult { stdout }
+    }
+
+    stdout = """
+      a 2026-11: closed, past its waiting period (1 of 1,440 half hours)
+        monthly file  2026-11/a.csv
+        kept          1 row, 100 Wh
+        repeated      0 rows, 0 Wh
+        superseded    0 rows, 0 Wh
+        replaces      shared.csv
+      b 2026-11: closed, past its waiting period (1 of 1,440 half hours)
+        monthly file  2026-11/b.csv
+        kept          1 row, 200 Wh
+        repeated      0 rows, 0 Wh
+        superseded    0 rows, 0 Wh
+        replaces      shared.csv
+      Closed 2 months, removed 1 original and left 0.
+
+      """
+
+    expect run_command("{command} --meter b --meter a --apply") == CommandResult { stdout }
+  })
+}
