@@ -340,13 +340,15 @@ fn Review.description(self, day: Day, wait: Wait) -> List<Text> {
 // Returns the lines that a preview should print.
 pub fn Model.preview(self, day: Day, wait: Wait) -> List<Text> {
   closing = @reviews().filter(review => review.closes(day, wait))
-  open = @reviews().filter(review => not review.closes(day, wait)) + @passed_over()
+  open = @reviews().filter(review => not review.closes(day, wait))
   var lines = List<Text>(), replaced = Set<Text>()
   for review in @reviews() {
     lines.extend(review.description(day, wait))
     if not review.closes(day, wait) { continue }
     for name in review.originals {
-      if open.first_where(other => other.originals.has(name)) is some(other) {
+      if @passed_over().any(other => other.originals.has(name)) {
+        lines.push("  leaves        {name}, which also has another meter's rows")
+      } else if open.first_where(other => other.originals.has(name)) is some(other) {
         lines.push("  leaves        {name}, until {other.roof.id} {other.month.text} closes")
       } else if @set_aside_name(name) is none {
         lines.push("  leaves        {name}, which couldn't be removed")
