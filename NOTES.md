@@ -1,8 +1,7 @@
 # Notes
 
 ## Open questions
-1. **Should `--meter` ever remove a delivery that also has another meter's rows?** Going by "as though the inbox had only its rows" it would, but that could lose the other meter's readings, so rule 1 wins and the file stays. It stays even if an earlier run archived those rows, until one run closes all of its months: one without `--meter`, or with each of its meters. The alternative is to read the other meters' ledgers, and remove it if they have its rows.
-2. **Should an unfinished upload under a visible name ever be an error?** New arrivals mustn't be one, but it looks just like a bad delivery. So it's still reported if a run's first listing has it. If only the second does, and it was written during the run by its modification time, it's taken for an arrival and left for the next run. The cost is that a bad file which is both written and moved during a run isn't reported until the next.
+1. **Should an unfinished upload under a visible name ever be an error?** New arrivals mustn't be one, but it looks just like a bad delivery. So it's still reported if a run's first listing has it. If only the second does, and it was written during the run by its modification time, it's taken for an arrival and left for the next run. The cost is that a bad file which is both written and moved during a run isn't reported until the next.
 
 ## Rules that must always hold
 1. No reading is lost. An original is removed only when every row in it has been read back from the archive, whatever crashes or arrives meanwhile.
@@ -22,6 +21,7 @@
 15. A chosen meter's monthly files, ledgers and state are just what they would be without `--meter`.
 16. A run whose ARCHIVE is missing changes nothing.
 17. A run never exits with 0 having passed over a visible link, or a delivery that was in the inbox throughout and moved at most once.
+18. With `--meter`, a delivery that also has a row of a meter that wasn't chosen is never removed, even if an earlier run archived that row.
 
 ## Other rules
 - A higher revision settles a conflict. Two readings that disagree at revision 1 are both superseded by revision 2, and the month can close.
@@ -51,7 +51,7 @@
 - A statement goes by the names in a month's folders, so a link or a folder that's named `METER.csv` lists that meter. In the statement's own month it's damage, as is a file that can't be read.
 - A file or a link in place of either month's folder, or of `ledgers`, counts as a folder that can't be listed.
 - Damage or a conflict in another month makes no difference to a statement, but any bad delivery or link gives it exit code 1.
-- With `--meter`, an original that stays for another meter's rows counts as left, and isn't an error. Its line names a chosen meter's month that's still open if there is one, or else the first of the other meters' months.
+- With `--meter`, an original that stays for another meter's rows counts as left, and isn't an error.
 - With `--meter`, a statement still exits with 2 if an archive folder for either month can't be listed.
 - In a file name that isn't UTF-8, such as one in Shift JIS, each bad byte is shown as U+FFFD, and is recorded in the ledger as U+10FE00 plus the byte.
 - The archive's files are for programs, so cells aren't escaped for spreadsheets.

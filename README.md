@@ -113,7 +113,7 @@ With `--meter ID`, a preview, `--apply` or a statement deals with that meter alo
 
 A preview or `--apply` lists only those meters' months, and its last line counts only them and the originals with a row of theirs. A meter with no rows in the inbox isn't listed, and isn't an error. A statement lists exactly the meters given. One with nothing for that month is `silent`, so a mistyped ID shows up. On a disk that ignores case, one that differs from an archived meter's only by case is `damaged` instead.
 
-**A delivery that also has another meter's rows stays in the inbox,** since removing it could lose them. The chosen meters' rows in it are merged, and it's listed as staying until the other meter's month closes. Even if that has closed before, the file goes only when one run closes all of its months: one without `--meter`, or with each of its meters.
+**A delivery that also has another meter's rows stays in the inbox,** since removing it could lose them. The chosen meters' rows in it are merged, and it's listed as one "which also has another meter's rows", whatever else keeps it. Even if that meter's month has closed before, the file goes only when one run closes all of its months: one without `--meter`, or with each of its meters.
 
 Another meter's conflict or damage isn't reported, and doesn't affect the exit code. Any bad delivery or link still is, with exit code 1. An ID that no delivery could have gives exit code 2, and every other refusal still applies.
 

@@ -202,7 +202,7 @@ test "an original that has another meter's rows stays, until one run closes both
         kept          1 row, 8 Wh
         repeated      0 rows, 0 Wh
         superseded    0 rows, 0 Wh
-        leaves        site.csv, until a 2026-11 closes
+        leaves        site.csv, which also has another meter's rows
       Would close 1 month, remove 0 originals and leave 1.
       Nothing was changed. To go ahead, add --apply.
 
@@ -219,11 +219,25 @@ test "an original that has another meter's rows stays, until one run closes both
   })
 }
 
-test "if its own meter's month keeps it too, that's the one that's named" with scenarios {
+test "that's the reason given, even if its own meter's month keeps it too" with scenarios {
   with_tool(() => {
-    deliver("site.csv", ["a,{noon},1,7", "b,{noon},1,8", "b,2026-12-01T00:00:00+09:00,1,0"])
-    expect preview_and_apply("{command} --meter b").stdout
-      .contains("  leaves        site.csv, until b 2026-12 closes\n")
+    deliver("both.csv", ["a,{noon},1,100", "a,2026-12-01T12:00:00+09:00,1,90", "b,{noon},1,200"])
+    deliver("night.csv", ["a,2026-11-30T23:30:00+09:00,1,5", "a,2026-12-01T00:00:00+09:00,1,0"])
+    stdout = """
+      a 2026-11: would close, past its waiting period (2 of 1,440 half hours)
+        monthly file  2026-11/a.csv
+        kept          2 rows, 105 Wh
+        repeated      0 rows, 0 Wh
+        superseded    0 rows, 0 Wh
+        leaves        both.csv, which also has another meter's rows
+        leaves        night.csv, until a 2026-12 closes
+      a 2026-12: open, the month isn't over (2 of 1,488 half hours)
+      Would close 1 month, remove 0 originals and leave 2.
+      Nothing was changed. To go ahead, add --apply.
+
+      """
+
+    expect preview_and_apply("{command} --meter a") == CommandResult { stdout }
   })
 }
 

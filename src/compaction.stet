@@ -26,8 +26,13 @@ pub fn Outcome.open_month_of(self, original: Original) -> MeterMonth? {
   original.months.first_where(key => @months.get(key)?.state is not some(:closed(_, _)))
 }
 
+// Another meter's months don't close in this run, so removing their rows could lose them.
+fn Outcome.closed_all_of(self, original: Original) -> Bool {
+  not original.has_other_meter and @open_month_of(original) is none
+}
+
 pub fn Outcome.replaces(self, original: Original) -> Bool {
-  @open_month_of(original) is none
+  @closed_all_of(original)
     and not @uncleared.has(original.name)
     and not @uploading.has(original.name)
 }
@@ -77,7 +82,7 @@ fn Outcome.clear_originals(
   clear: fn(Original) -> inbox.Clearance fails io.Error | inbox.NameTooLong,
 ) {
   for original in @originals {
-    if @open_month_of(original) is not none { continue }
+    if not @closed_all_of(original) { continue }
     reason = {
       match clear(original) {
         :removed => continue

@@ -12,8 +12,8 @@ const max_delivery_bytes = 250_000_000
 // Where the system can't say whether a file is open, an upload is over once it's this long idle.
 const upload_pause = 30m
 
-// A delivery as it was found, and the months that its rows belong to, the chosen meters' first.
-pub data Original { name: Text, modified: Moment, months: List<MeterMonth> }
+// A delivery as it was found, and the chosen meters' months that its rows belong to.
+pub data Original { name: Text, modified: Moment, months: List<MeterMonth>, has_other_meter: Bool }
 
 pub data Contents {
   originals: List<Original> = [],
@@ -67,22 +67,25 @@ fn Contents.add(edit self, file: io.Entry, take rows: List<Row>, chosen: Choice)
       == (has_row(old @rows, row) or (chosen.has(row.reading.meter) and (old rows).has(row)))
   }
 
-  var ours = Set<MeterMonth>(), others = Set<MeterMonth>()
+  var months = Set<MeterMonth>(), has_other_meter = false
   for row in take rows {
     key = row.reading.meter_month()
     if chosen.has(key.meter) {
-      ours.add(key)
+      months.add(key)
       @rows.get_or_insert(key, []).push(row)
     } else {
-      others.add(key)
+      has_other_meter = true
     }
   }
 
-  if ours.is_empty() { return }
+  if months.is_empty() { return }
 
-  // Another meter's month won't close in this run, so it keeps the file, and its rows aren't lost.
-  months = ours.keys().sorted() + others.keys().sorted()
-  @originals.push(Original { name: file.name, modified: file.stat.modified.moment(), months })
+  @originals.push(Original {
+    name: file.name,
+    modified: file.stat.modified.moment(),
+    months: months.keys().sorted(),
+    has_other_meter,
+  })
 }
 
 spec fn met_no_visible_link() -> Bool {

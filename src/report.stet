@@ -77,7 +77,9 @@ fn correction_texts(correction: Correction, is_brief: Bool) -> List<Text> {
 }
 
 fn original_text(outcome: Outcome, original: Original) -> Text {
-  if outcome.open_month_of(original) is some(key) {
+  if original.has_other_meter {
+    "leaves        {original.name}, which also has another meter's rows"
+  } else if outcome.open_month_of(original) is some(key) {
     "leaves        {original.name}, until {key.meter} {key.month} closes"
   } else if outcome.uncleared.has(original.name) {
     "leaves        {original.name}, which couldn't be removed"
