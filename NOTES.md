@@ -43,7 +43,7 @@
 - An original that has gained or changed rows during the run stays, and is reported, unless the run had already found that it may still be uploading. One that the system says is open for writing stays, and is reported.
 - The inbox and the archive can't be inside one another. A run that finds either in use by an `--apply` exits with 2 at once, and so does an `--apply` that finds a preview running.
 - An ARCHIVE that's a link to nothing counts as missing.
-- What might be a ledger in INBOX, but can't be read, stops the run with exit code 2. So does an unreadable `ledgers` or `ledgers/YYYY-MM` there.
+- What might be a ledger in INBOX, but can't be read, stops the run with exit code 2. So does an unreadable `ledgers` or `ledgers/YYYY-MM` there, or one of these that's moved just as it's searched.
 - A link in INBOX is never taken for a ledger or its folder, so it doesn't make INBOX look like an archive.
 - A half hour's first reading in a closed month is a change even if it's 0 Wh. A month that a conflict holds open shows no changes until that's settled.
 - A statement shows a ledger with a header but no rows as `damaged`, though a run takes it for a month that hasn't closed.

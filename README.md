@@ -61,13 +61,15 @@ Rows that disagree at a half hour's highest revision hold that meter's month ope
 
 **Upload under a hidden name, and rename the file when it's whole.** `--apply` leaves a file that's still open for writing, but the system can only tell it so on a local disk, and for the user's own files unless that's root. Where it can't say, an original stays if its modification time is less than 30 minutes from now, either way. That goes by the clock, whatever `--today` says. Its rows count, it's listed as one that "may still be uploading", which isn't an error, and a later run removes it. **An upload that's paused for longer than that can still be removed, and its later rows lost.** So can one whose modification time is that far off, as on a network disk whose clock is wrong.
 
-A run lists the inbox again after reading it, and reads the files that it hasn't met. So if a delivery or its folder is moved once within the inbox during a run, its rows count once, or else the run gives an error and exits with 1. A new arrival counts in that run or the next. **A delivery that's moved twice during a run can still be passed over without a word,** and a move of its folder counts as one of those. So can one that's moved to a name that no delivery has, such as a hidden one, and any on a disk that doesn't give each file its own inode number.
+A run lists the inbox again after reading it, and reads the files that it hasn't met. So if a delivery or its folder is moved once within the inbox during a run, its rows count once, or else the run gives an error and exits with 1. **A delivery that's moved twice during a run can still be passed over without a word,** and a move of its folder counts as one of those. So can one that's moved to a name that no delivery has, such as a hidden one, and any on a disk that doesn't give each file its own inode number.
+
+A delivery that arrives during a run counts in that run or the next, and its arrival is no error. One that isn't whole yet under a visible name is still reported if the first listing has it. A bad file that only the second listing has, and that was written during the run, is taken for such an upload and left for the next run.
 
 If the folders are on a network disk, run the command from one machine only, since its locks may not reach the others.
 
 A preview can't foresee that the disk will refuse a step, as when it's full, that an upload will still be open, or that a disk which ignores case will give the meters `A1` and `a1` one file. `--apply` reports those, and leaves their originals. It also judges the 30 minutes afresh, so it may remove a file that an earlier preview left as still uploading.
 
-If a run is interrupted, run it again. It holds the inbox's rows in memory: on a test machine, 750,000 files (500 roofs for a month) took 400 MB, 10 seconds to preview and 100 seconds to apply. One delivery of the largest size took 2.4 GB, and one that was all commas took 6 GB to refuse.
+If a run is interrupted, run it again. It holds the inbox's rows in memory: on a test machine, 750,000 files (500 roofs for a month) took 400 MB, 11 seconds to preview and 42 seconds to apply. One delivery of the largest size took 2.4 GB, and one that was all commas took 6 GB to refuse.
 
 ## Corrections
 
@@ -103,7 +105,7 @@ Each `missing` line is a longest run of half hours with no reading, given by its
 
 A statement reads, locks and refuses folders as a preview does. `--wait-days` makes no difference to it. It exits with 1 for damage, a conflict, a bad delivery or a link. It exits with 2, and prints no statement, if the month is malformed, if `--apply` is also given, or if an archive folder for either month is there but can't be listed.
 
-On a test machine, a statement of 2,000 closed months took 4 seconds. It also reads the whole inbox, which added 9 seconds for 864,000 files.
+On a test machine, a statement of 2,000 closed months took 4 seconds. It also reads the whole inbox, which added 7 seconds for 750,000 files.
 
 ## One roof at a time
 
@@ -117,7 +119,7 @@ A preview or `--apply` lists only those meters' months, and its last line counts
 
 Another meter's conflict or damage isn't reported, and doesn't affect the exit code. Any bad delivery or link still is, with exit code 1. An ID that no delivery could have gives exit code 2, and every other refusal still applies.
 
-The whole inbox is still read and locked. On a test machine, a run for one roof among 750,000 files took 7 seconds and 110 MB.
+The whole inbox is still read and locked. On a test machine, a run for one roof among 750,000 files took 6 seconds and 140 MB.
 
 ## How sure it is
 
