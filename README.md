@@ -42,7 +42,7 @@ It exits with 0 if all is well, even if months are still waiting. 1 means that s
 
 ## The files
 
-A **delivery** is any `.csv` file in the inbox or below it, in UTF-8, with the header `meter,start,revision,wh` and a line ending after every row. It can have up to 250,000,000 bytes, and a larger one is a bad delivery, whatever it holds. `meter` is made of up to 244 ASCII letters, digits, `-` and `_`. `start` is an RFC 3339 time on the half hour, with any offset. `revision` and `wh` are whole numbers from 0 up.
+A **delivery** is any `.csv` file in the inbox or below it, in UTF-8, with the header `meter,start,revision,wh` and a line ending after every row. It can have up to 250,000,000 bytes, and a larger one is a bad delivery, whatever it holds. `meter` is made of up to 244 ASCII letters, digits, `-` and `_`. `start` is an RFC 3339 time on the half hour, with any offset. `revision` and `wh` are whole numbers from 0 up, and `wh` is the energy of one half hour, not a running total.
 
 A symbolic link in or below the inbox is never followed or removed. Unless its name or its folder's is hidden, every run reports it as it does a bad delivery, with exit code 1. INBOX and ARCHIVE themselves may be links.
 
@@ -63,7 +63,7 @@ Rows that disagree at a half hour's highest revision hold that meter's month ope
 
 A run lists the inbox again after reading it, and reads the files that it hasn't met. So if a delivery or its folder is moved once within the inbox during a run, its rows count once, or else the run gives an error and exits with 1. **A delivery that's moved twice during a run can still be passed over without a word,** and a move of its folder counts as one of those. So can one that's moved to a name that no delivery has, such as a hidden one, and any on a disk that doesn't give each file its own inode number.
 
-A delivery that arrives during a run counts in that run or the next, and its arrival is no error. One that isn't whole yet under a visible name is still reported if the first listing has it. A bad file that only the second listing has, and that was written during the run, is taken for such an upload and left for the next run.
+A delivery that arrives during a run counts in that run or the next, and its arrival is no error. One that isn't whole yet under a visible name is still reported if the first listing has it. A bad file that only the second listing has, and that was written during the run, is taken for such an upload and left for the next run. So a bad file that's both written and moved during a run may go unreported until the next.
 
 If the folders are on a network disk, run the command from one machine only, since its locks may not reach the others.
 
