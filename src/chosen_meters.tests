@@ -1,17 +1,12 @@
 // These tests run the real main with --meter, on a simulated machine.
 import server/scenarios { CommandResult, check_concurrent, read_file, run_command, write_file }
 import ./helpers {
-  all_files, deliver, header, ledger_header, names_in, preview_and_apply, run_unchanging,
-  with_archive, write_ledger, write_monthly,
+  all_files, compact, deliver, header, ledger_header, names_in, preview_and_apply, run_unchanging,
+  with_tool, write_month, write_monthly,
 }
-import ./main
 
 const command = "in out --today 2026-12-10"
 const noon = "2026-11-30T12:00:00+09:00"
-
-fn with_tool(scene: fn()) {
-  scenarios.run(main.main, autostart: false, () => with_archive(scene))
-}
 
 // roof-1 has a correction, roof-17 has a reading, and roof-18 has a conflict.
 fn deliver_three_roofs() {
@@ -69,8 +64,7 @@ test "a run lists, closes and counts only the chosen meter's months" with scenar
 // Each has a late row or a correction. roof-20's monthly file doesn't agree with its ledger.
 fn set_up_four_closed_roofs() {
   for (roof, wh) in [("roof-17", 1200), ("roof-18", 700), ("roof-19", 400), ("roof-20", 50)] {
-    write_monthly("2026-11/{roof}", ["{roof},{noon},1,{wh}"])
-    write_ledger("2026-11/{roof}", ["{roof},{noon},1,{wh},kept,old.csv,2"])
+    write_month("2026-11/{roof}", ["{roof},{noon},1,{wh}"])
   }
 
   write_monthly("2026-11/roof-20", ["roof-20,{noon},1,55"])
@@ -290,8 +284,7 @@ fn deliver_site() {
 
 test "whatever interrupts a run, the other meter's files are left as they were" with scenarios {
   with_tool(() => {
-    write_monthly("2026-11/b", ["b,{noon},0,5"])
-    write_ledger("2026-11/b", ["b,{noon},0,5,kept,old.csv,2"])
+    write_month("2026-11/b", ["b,{noon},0,5"])
     deliver_site()
     before = all_files()
     simulate(() => { _ = run_command("{command} --meter a --apply") })

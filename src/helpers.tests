@@ -1,6 +1,8 @@
 // Helpers for the tests that run main on a simulated machine.
 import io
+import sim
 import server/scenarios { CommandResult, main_host, run_command, write_file }
+import ./main
 
 pub const header = "meter,start,revision,wh\n"
 pub const ledger_header = "meter,start,revision,wh,fate,source,line\n"
@@ -8,10 +10,12 @@ pub const ledger_header = "meter,start,revision,wh,fate,source,line\n"
 // With the usual waiting period, November is past it and December isn't.
 pub const compact = "in out --today 2027-01-07"
 
-// Calls `scene` with an empty archive, since the command never makes one.
-pub fn with_archive(scene: fn()) {
-  main_host().run_function(() => io.make_folders("out"))
-  scene()
+// Calls `scene` on a machine that has the command, and an empty archive, since it never makes one.
+pub fn with_tool(scene: fn()) {
+  scenarios.run(main.main, autostart: false, () => {
+    main_host().run_function(() => io.make_folders("out"))
+    scene()
+  })
 }
 
 pub fn deliver(name: Str, rows: [Str]) { write_file("in/{name}", "{header}{rows.join("\n")}\n") }
@@ -50,12 +54,31 @@ pub fn run_unchanging(command: Str) -> CommandResult {
   result
 }
 
+// Runs the test once for each of the command's file operations, and calls `interfere` just before
+// that one. Returns none if the command was over by then.
+pub fn run_while(command: Str, interfere: concurrent fn()) -> CommandResult? {
+  most_file_operations = if command.contains("--apply") { 150 } else { 90 }
+  operation = each(1..=most_file_operations)
+  (result, interfered) =
+    sim.pause_at_file_operation(operation, 1m, () => run_command(command), _ => interfere())
+  if operation == most_file_operations { expect interfered is none }  // So none was left out.
+  interfered.map(_ => copy result)
+}
+
 pub fn write_ledger(name: Str, rows: [Str]) {
   write_file("out/ledgers/{name}.csv", "{ledger_header}{rows.join("\n")}\n")
 }
 
 pub fn write_monthly(name: Str, rows: [Str]) {
   write_file("out/{name}.csv", "{header}{rows.join("\n")}\n")
+}
+
+// Gives a month both of its files, as if it had closed on a delivery named old.csv. The rows have
+// to be in order, and all to be kept.
+pub fn write_month(name: Str, rows: [Str]) {
+  ledger_rows = List.filled_by(rows.size, at => "{rows[at]},kept,old.csv,{at + 2}")
+  write_ledger(name, ledger_rows.map(row => row[..]))
+  write_monthly(name, rows)
 }
 
 fn listed(report: Str, label: Str) -> List<Text> {

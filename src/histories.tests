@@ -3,8 +3,7 @@ import file_details
 import io
 import system { FileTime }
 import server/scenarios { CommandResult, main_host, read_file, run_command, write_file }
-import ./helpers { as_another_user, header, names_in, preview_and_apply }
-import ./main
+import ./helpers { as_another_user, compact, header, names_in, preview_and_apply, with_tool }
 import ./model { Age, Choice, Day, File, Model, Month, Reading, Roof, Value, Wait }
 
 // Each follows a good row, which then mustn't count.
@@ -135,13 +134,9 @@ fn take_step(edit model: Model, step: Step) {
 
 // Starts with `first.csv` in the inbox, unless there are no such readings.
 fn check_history(first: [Reading], steps: [Step]) {
-  scenarios.run(main.main, autostart: false, () => {
+  with_tool(() => {
     var model = Model.new()
-    main_host().run_function(() => {
-      io.make_folders("in")
-      io.make_folders("out")
-    })
-
+    main_host().run_function(() => io.make_folders("in"))
     if not first.is_empty() {
       model.deliver("first.csv", :good(copy first))
       write_file("in/first.csv", header + first.map(reading => "{reading.cells()}\n").join(""))

@@ -2,13 +2,12 @@
 import file_details
 import io
 import server/scenarios { CommandResult, main_host, read_file, run_command, write_file }
-import ./helpers { deliver, header, preview_and_apply, run_unchanging, write_ledger, write_monthly }
-import ./main
+import ./helpers {
+  compact, deliver, header, preview_and_apply, run_unchanging, with_tool, write_month,
+}
 
 const command = "in out --today 2026-12-10"
 const noon = "2026-11-30T12:00:00+09:00"
-
-fn with_tool(scene: fn()) { scenarios.run(main.main, autostart: false, scene) }
 
 fn make_link(name: Str, target: Path) {
   main_host().run_function(() => {
@@ -19,8 +18,7 @@ fn make_link(name: Str, target: Path) {
 
 // November is closed at 100 Wh, and its correction is outside the inbox.
 fn set_up() {
-  write_monthly("2026-11/r", ["r,{noon},1,100"])
-  write_ledger("2026-11/r", ["r,{noon},1,100,kept,day.csv,2"])
+  write_month("2026-11/r", ["r,{noon},1,100"])
   write_file("in/readme.txt", "Deliveries go here.\n")
   write_file("roof/fix.csv", "{header}r,{noon},2,7\n")
 }

@@ -1,14 +1,9 @@
 // These tests run the real main on a simulated machine.
 import io
-import sim
 import server/scenarios { CommandResult, check_concurrent, read_file, run_command, write_file }
 import ./helpers {
   all_files, all_folders, as_another_user, compact, deliver, deliver_sample, header, names_in,
-  preview_and_apply, with_archive,
-}
-
-fn with_tool(scene: fn()) {
-  scenarios.run(main, autostart: false, () => with_archive(scene))
+  preview_and_apply, run_while, with_tool,
 }
 
 test "a preview shows the monthly files and their originals, and changes nothing" with scenarios {
@@ -482,13 +477,11 @@ test "so it does if the archive's folder has only just been made" with scenarios
   })
 }
 
-const most_file_operations = 200
-
 test "whichever call to the disk fails, a run with the folders swapped is refused" with scenarios {
   with_tool(() => {
     close_november_and_deliver_more()
     before = all_files()
-    calls = each(0..=most_file_operations)
+    calls = each(0..=200)
     scenarios.main_host().edit_disk(disk => { disk.failing_calls = [calls] })
     expect run_command("out in --today 2027-01-07 --apply").exit_code == 2
     expect all_files() == before
@@ -520,26 +513,11 @@ test "two runs at once act as if one ran after the other" with scenarios {
   })
 }
 
-// Runs --apply once for each of its file operations, and calls `interfere` just before that one.
-// Returns false if the run was over by then.
-fn apply_with_interference(interfere: concurrent fn(), options: Str = "") -> Bool {
-  operation = each(1..=most_file_operations)
-  (_, interfered) = sim.pause_at_file_operation(
-    operation,
-    1m,
-    () => run_command("{compact} --apply{options}"),
-    _ => interfere(),
-  )
-
-  if operation == most_file_operations { expect interfered is none }  // So none was left out.
-  interfered is not none
-}
-
 test "a correction that arrives under the same name during a run isn't lost" with scenarios {
   with_tool(() => {
     deliver("1.csv", ["a,2026-11-01T12:00:00+09:00,1,7"])
     correction = "a,2026-11-01T12:00:00+09:00,2,8"
-    if not apply_with_interference(() => deliver("1.csv", [correction])) { return }
+    if run_while("{compact} --apply", () => deliver("1.csv", [correction])) is none { return }
 
     expect run_command("{compact} --apply").exit_code == 0
     expect read_file("out/2026-11/a.csv") == "{header}{correction}\n" and names_in("in").is_empty()
@@ -550,7 +528,8 @@ test "nor is another meter's row that's added to a chosen meter's original" with
   with_tool(() => {
     (ours, theirs) = ("a,2026-11-01T12:00:00+09:00,1,7", "b,2026-11-01T12:00:00+09:00,1,8")
     deliver("1.csv", [ours])
-    if not apply_with_interference(() => deliver("1.csv", [ours, theirs]), " --meter a") { return }
+    result = run_while("{compact} --apply --meter a", () => deliver("1.csv", [ours, theirs]))
+    if result is none { return }
 
     expect names_in("out") == ["2026-11/a.csv", "ledgers/2026-11/a.csv"]
     expect run_command("{compact} --apply").exit_code == 0
@@ -565,7 +544,8 @@ test "nor is an upload that starts over during a run, where the system can't say
     scenarios.wait(1h)
 
     // So far it has only a row that's accounted for, so nothing but its time shows that it's new.
-    if not as_another_user(() => apply_with_interference(() => deliver("1.csv", [row]))) { return }
+    result = as_another_user(() => run_while("{compact} --apply", () => deliver("1.csv", [row])))
+    if result is none { return }
     expect names_in("in") == ["1.csv"]
   })
 }
@@ -574,7 +554,7 @@ test "if a file is spoiled as it's written, its originals stay" with scenarios {
   spoiled = each("out/2026-11/.a.csv.draft", "out/ledgers/2026-11/.a.csv.draft")
   with_tool(() => {
     deliver("1.csv", ["a,2026-11-01T12:00:00+09:00,1,7"])
-    _ = apply_with_interference(() => {
+    _ = run_while("{compact} --apply", () => {
       if read_file(spoiled) is some(text) { write_file(spoiled, text.replace(",1,7", ",1,9")) }
     })
 

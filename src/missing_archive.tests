@@ -1,16 +1,13 @@
 // These tests run the real main with an ARCHIVE that isn't there, on a simulated machine.
 import file_details
 import server/scenarios { CommandResult, main_host }
-import ./helpers { deliver, run_unchanging, write_ledger, write_monthly }
-import ./main
-
-fn with_tool(scene: fn()) { scenarios.run(main.main, autostart: false, scene) }
+import ./helpers { compact, deliver, run_unchanging, with_tool, write_month }
 
 // November is closed at 150 Wh, and a correction to 51 Wh is waiting.
 fn set_up_correction() {
-  (noon, later) = ("r,2026-11-30T12:00:00+09:00,1,100", "r,2026-11-30T12:30:00+09:00,1,50")
-  write_monthly("2026-11/r", [noon, later])
-  write_ledger("2026-11/r", ["{noon},kept,day.csv,2", "{later},kept,day.csv,3"])
+  write_month("2026-11/r", [
+    "r,2026-11-30T12:00:00+09:00,1,100", "r,2026-11-30T12:30:00+09:00,1,50",
+  ])
   deliver("fix.csv", ["r,2026-11-30T12:00:00+09:00,2,1"])
 }
 

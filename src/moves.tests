@@ -1,35 +1,12 @@
 // These tests change the inbox just before each of a run's file operations, on a simulated machine.
 import file_details
 import io
-import sim
 import system { FileTime }
 import server/scenarios { CommandResult, main_host, read_file, run_command, write_file }
-import ./helpers {
-  deliver, header, ledger_header, names_in, with_archive, write_ledger, write_monthly,
-}
-import ./main
+import ./helpers { deliver, header, ledger_header, names_in, run_while, with_tool, write_month }
 
 const command = "in out --today 2026-12-10"
 const noon = "2026-11-30T12:00:00+09:00"
-
-fn with_tool(scene: fn()) {
-  scenarios.run(main.main, autostart: false, () => with_archive(scene))
-}
-
-// Returns none if the run was over before the chosen operation.
-fn run_while(options: Str, interfere: concurrent fn()) -> CommandResult? {
-  most_file_operations = if options.ends_with("--apply") { 150 } else { 90 }
-  operation = each(1..=most_file_operations)
-  (result, interfered) = sim.pause_at_file_operation(
-    operation,
-    1m,
-    () => run_command("{command}{options}"),
-    _ => interfere(),
-  )
-
-  if operation == most_file_operations { expect interfered is none }  // So none was left out.
-  interfered.map(_ => copy result)
-}
 
 // --apply may have removed it already.
 fn move(from: Str, to: Str) {
@@ -44,8 +21,7 @@ fn gives_error(result: CommandResult) -> Bool {
 
 // November is closed for r, at 100 Wh. Two other roofs are delivering December.
 fn set_up() {
-  write_monthly("2026-11/r", ["r,{noon},1,100"])
-  write_ledger("2026-11/r", ["r,{noon},1,100,kept,day.csv,2"])
+  write_month("2026-11/r", ["r,{noon},1,100"])
   for roof in ["east", "west"] {
     deliver("{roof}/1.csv", ["{roof},2026-12-01T12:00:00+09:00,1,5"])
   }
@@ -62,7 +38,7 @@ test "a correction that's moved during a statement isn't billed over" with scena
   with_tool(() => {
     set_up()
     deliver("incoming/fix.csv", ["r,{noon},2,7"])
-    result = run_while(" --statement 2026-11 --brief", () => move(from, to)) else return
+    result = run_while("{command} --statement 2026-11 --brief", () => move(from, to)) else return
     expect gives_error(result) or result.stdout == """
       r 2026-11: correction waiting (1 of 1,440 half hours)
         correction    from 100 Wh to 7 Wh
@@ -76,7 +52,7 @@ test "a conflict holds its month open, though one side's folder is renamed" with
   with_tool(() => {
     deliver("c1.csv", ["c,{noon},1,100"])
     deliver("incoming/c2.csv", ["c,{noon},1,150"])
-    result = run_while(" --apply", () => move("incoming", "incoming2")) else return
+    result = run_while("{command} --apply", () => move("incoming", "incoming2")) else return
     expect result.exit_code == 1 and names_in("out").is_empty()
   })
 }
@@ -114,7 +90,7 @@ test "wherever and whenever a delivery moves, its rows count once or there's an 
   with_tool(() => {
     set_up()
     deliver(name, ["r,{noon},2,7"])
-    result = run_while(" --meter r{mode.option}", () => {
+    result = run_while("{command} --meter r{mode.option}", () => {
       move(from, to)
       if is_name_reused { deliver(name, ["north,{noon},1,5"]) }
     }) else return
@@ -137,7 +113,7 @@ test "and a bad one is reported, even if its roof's clock is ahead" with scenari
       file_details.set_times(inbox.inside(name) else panic("it's a plain path"), modified, modified)
     })
 
-    expect gives_error(run_while("", () => move(from, to)) else return)
+    expect gives_error(run_while(command, () => move(from, to)) else return)
   })
 }
 
@@ -150,7 +126,7 @@ test "so is a link that's moved" with scenarios {
       file_details.make_symlink("/here/out", "in/new/link")
     })
 
-    expect gives_error(run_while("", () => move("new/link", to)) else return)
+    expect gives_error(run_while(command, () => move("new/link", to)) else return)
   })
 }
 
@@ -158,7 +134,7 @@ test "a new arrival is no error, and counts in that run or the next" with scenar
   (name, mode) = (each("a.csv", "west/2.csv", "new/1.csv", "east/1.csv"), each(Mode.all))
   with_tool(() => {
     set_up()
-    result = run_while(mode.option, () => {
+    result = run_while("{command}{mode.option}", () => {
       deliver(".upload", ["r,{noon},2,7"])
       if name == "new/1.csv" { main_host().run_function(() => io.make_folders("in/new")) }
       move(".upload", name)
@@ -167,7 +143,7 @@ test "a new arrival is no error, and counts in that run or the next" with scenar
     expect result.exit_code == 0 and result.stderr.is_empty()
     expect run_command("{command} --apply").exit_code == 0
     expect read_file("out/ledgers/2026-11/r.csv")
-      == "{ledger_header}r,{noon},1,100,superseded,day.csv,2\nr,{noon},2,7,kept,{name},2\n"
+      == "{ledger_header}r,{noon},1,100,superseded,old.csv,2\nr,{noon},2,7,kept,{name},2\n"
   })
 }
 
@@ -175,7 +151,7 @@ test "nor is an upload that isn't whole yet, once the inbox has been read" with 
   text = each(Text(""), header, "{header}r,{noon},2,7")
   with_tool(() => {
     set_up()
-    result = run_while(" --apply", () => {
+    result = run_while("{command} --apply", () => {
       move("west/1.csv", "west/.gone")  // It's read last, so the report shows when this happened.
       write_file("in/upload.csv", text)
     }) else return
@@ -188,7 +164,7 @@ test "nor is an upload that isn't whole yet, once the inbox has been read" with 
 test "an original that's replaced during a run is removed once, or else reported" with scenarios {
   with_tool(() => {
     deliver("1.csv", ["r,{noon},1,100"])
-    result = run_while(" --apply", () => {
+    result = run_while("{command} --apply", () => {
       deliver(".upload", ["s,{noon},1,7"])
       move(".upload", "1.csv")
     }) else return

@@ -1,21 +1,11 @@
 // These tests run the real main on a simulated machine.
 import file_details
 import server/scenarios { CommandResult, main_host, run_command, write_file }
-import ./helpers { deliver, run_unchanging, with_archive, write_ledger, write_monthly }
-import ./main
+import ./helpers {
+  compact, deliver, run_unchanging, with_tool, write_ledger, write_month, write_monthly,
+}
 
 const november = "in out --statement 2026-11 --today 2026-12-10"
-
-fn with_tool(scene: fn()) {
-  scenarios.run(main.main, autostart: false, () => with_archive(scene))
-}
-
-// Gives a month both of its files. The rows have to be in order, and all to be kept.
-fn write_month(name: Str, rows: [Str]) {
-  ledger_rows = rows.map(row => "{row},kept,old.csv,2")
-  write_ledger(name, ledger_rows.map(row => row[..]))
-  write_monthly(name, rows)
-}
 
 fn set_up_five_roofs() {
   write_month("2026-09/roof-16", ["roof-16,2026-09-15T12:00:00+09:00,1,800"])
@@ -144,8 +134,7 @@ test "damage and conflicts aren't billed, and the rest add up exactly" with scen
     write_monthly("2026-11/roof-1", ["roof-1,{noon},1,1200"])
     write_ledger("2026-11/roof-2", ["roof-2,{noon},1,200,kept,c.csv,2"])
     write_monthly("2026-11/roof-3", ["roof-3,{noon},1,300"])
-    write_ledger("2026-11/roof-4", ["roof-4,{noon},1,400,kept,d.csv,2"])
-    write_monthly("2026-11/roof-4", ["roof-4,{noon},1,400"])
+    write_month("2026-11/roof-4", ["roof-4,{noon},1,400"])
     write_month("2026-11/roof-5", ["roof-5,{noon},1,9223372036854775807"])
     write_month("2026-11/roof-6", ["roof-6,{noon},1,9223372036854775807"])
     write_file("out/2026-11/notes.txt", "Billed on the 15th.\n")
@@ -155,7 +144,7 @@ test "damage and conflicts aren't billed, and the rest add up exactly" with scen
       roof-2 2026-11: damaged
       roof-3 2026-11: damaged
       roof-4 2026-11: held open by 1 conflict (1 of 1,440 half hours)
-        2026-11-30T12:00:00+09:00 revision 1: 400 Wh in d.csv line 2, but 450 Wh in rival.csv line 2
+        2026-11-30T12:00:00+09:00 revision 1: 400 Wh in old.csv line 2, but 450 Wh in rival.csv line 2
       roof-5 2026-11: ready to bill, 9,223,372,036,854,775,807 Wh (1 of 1,440 half hours)
       roof-6 2026-11: ready to bill, 9,223,372,036,854,775,807 Wh (1 of 1,440 half hours)
       Ready to bill: 2 meters, 18,446,744,073,709,551,614 Wh. Not ready: 4 meters.
