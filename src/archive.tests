@@ -2,6 +2,7 @@ import file_details
 import system { FakeDisk }
 import time { Date, YearMonth }
 import ./calendar { HalfHour }
+import ./helpers { header, ledger_header }
 
 with Fs, Disk, FileInfo, FileControl = FakeDisk.new()
 
@@ -9,14 +10,13 @@ const key = MeterMonth { month: YearMonth { year: 2026, month: 11 }, meter: "a" 
 const ledger_path = "archive/ledgers/2026-11/a.csv"
 const monthly_path = "archive/2026-11/a.csv"
 
-const ledger_text = """
-  meter,start,revision,wh,fate,source,line
+const ledger_text = ledger_header + """
   a,2026-11-01T00:00:00+09:00,1,5,superseded,1.csv,2
   a,2026-11-01T00:00:00+09:00,2,6,kept,2.csv,2
 
   """
 
-const monthly_text = "meter,start,revision,wh\na,2026-11-01T00:00:00+09:00,2,6\n"
+const monthly_text = "{header}a,2026-11-01T00:00:00+09:00,2,6\n"
 
 fn archive_with(ledger_contents: Str?, monthly_contents: Str?) -> io.Folder {
   if ledger_contents is some(text) { Fs.write_file(ledger_path, text) }
@@ -123,13 +123,11 @@ test "a draft that doesn't read back doesn't replace the old file" {
   expect io.read_text(ledger_path) == ledger_text
 }
 
-const ledger_header = "meter,start,revision,wh,fate,source,line"
-
 test "a ledger is known by its first line, whatever became of the rest" {
   contents = each(
     concat([ledger_text]),
-    concat([ledger_header]),
-    concat([ledger_header, "\n", [0xff, '"']]),
+    concat([ledger_header.trim_end()]),
+    concat([ledger_header, [0xff, '"']]),
     concat(["\u{feff}", ledger_text.replace("\n", "\r\n")]),
     concat([ledger_text.replace("meter", "\"meter\"")]),
   )
@@ -140,7 +138,13 @@ test "a ledger is known by its first line, whatever became of the rest" {
 }
 
 test "a file with another first line isn't a ledger" {
-  text = each("", monthly_text, "{ledger_header},note\n", "note\n{ledger_text}", "\"{ledger_text}")
+  text = each(
+    "",
+    monthly_text,
+    "{ledger_header.trim_end()},note\n",
+    "note\n{ledger_text}",
+    "\"{ledger_text}",
+  )
   expect find_ledger(archive_with(text, none)) is none
 }
 
@@ -246,6 +250,6 @@ test "but not if it's behind its ledger, repeats a reading or is out of order" {
 
 test "nor if it's missing, even when its ledger has no rows" {
   expect billing_complaint(archive_with(none, none)) == "accepted"
-  expect billing_complaint(archive_with(each(ledger_text, "{ledger_header}\n"), none))
+  expect billing_complaint(archive_with(each(ledger_text, ledger_header), none))
     == "{monthly_path}: it's missing, though the month has a ledger"
 }

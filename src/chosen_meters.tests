@@ -1,12 +1,9 @@
 // These tests run the real main with --meter, on a simulated machine.
 import server/scenarios { CommandResult, check_concurrent, read_file, run_command, write_file }
 import ./helpers {
-  all_files, compact, deliver, header, ledger_header, names_in, preview_and_apply, run_unchanging,
-  with_tool, write_month, write_monthly,
+  Mode, all_files, deliver, header, ledger_header, names_in, noon, november_statement,
+  on_december_10, preview_and_apply, run_unchanging, with_tool, write_month, write_monthly,
 }
-
-const command = "in out --today 2026-12-10"
-const noon = "2026-11-30T12:00:00+09:00"
 
 // roof-1 has a correction, roof-17 has a reading, and roof-18 has a conflict.
 fn deliver_three_roofs() {
@@ -40,7 +37,7 @@ test "a run lists, closes and counts only the chosen meter's months" with scenar
 
       """
 
-    expect run_unchanging("{command} --meter roof-1") == CommandResult { stdout: preview }
+    expect run_unchanging("{on_december_10} --meter roof-1") == CommandResult { stdout: preview }
 
     applied = """
       roof-1 2026-11: closed, past its waiting period (2 of 1,440 half hours)
@@ -54,7 +51,7 @@ test "a run lists, closes and counts only the chosen meter's months" with scenar
 
       """
 
-    expect run_command("{command} --meter roof-1 --apply --brief")
+    expect run_command("{on_december_10} --meter roof-1 --apply --brief")
       == CommandResult { stdout: applied }
     expect names_in("in") == ["night.csv", "other.csv", "readme.txt", "x.csv", "y.csv"]
     expect names_in("out") == ["2026-11/roof-1.csv", "ledgers/2026-11/roof-1.csv"]
@@ -99,7 +96,7 @@ test "two meters' corrections are merged, and the others' bills stay as they are
 
       """
 
-    expect run_command("{command} --meter roof-19 --meter roof-17 --apply")
+    expect run_command("{on_december_10} --meter roof-19 --meter roof-17 --apply")
       == CommandResult { stdout }
     after = all_files()
     for path, contents in before {
@@ -108,12 +105,10 @@ test "two meters' corrections are merged, and the others' bills stay as they are
   })
 }
 
-const statement = "in out --today 2026-12-10 --statement 2026-11"
-
 test "a statement lists just the meters given, even one that was never heard from" with scenarios {
   with_tool(() => {
     deliver_three_roofs()
-    expect run_command("{command} --meter roof-1 --apply").exit_code == 0
+    expect run_command("{on_december_10} --meter roof-1 --apply").exit_code == 0
     everyone = """
       roof-1 2026-11: ready to bill, 1,205 Wh (2 of 1,440 half hours)
       roof-17 2026-11: not closed, 700 Wh so far (1 of 1,440 half hours)
@@ -123,7 +118,8 @@ test "a statement lists just the meters given, even one that was never heard fro
 
       """
 
-    expect run_unchanging("{statement} --brief") == CommandResult { exit_code: 1, stdout: everyone }
+    expect run_unchanging("{november_statement} --brief")
+      == CommandResult { exit_code: 1, stdout: everyone }
 
     stdout = """
       Roof-1 2026-11: silent (0 of 1,440 half hours)
@@ -135,7 +131,7 @@ test "a statement lists just the meters given, even one that was never heard fro
 
       """
 
-    expect run_unchanging("{statement} --meter roof-1 --meter Roof-1 --meter roof-1")
+    expect run_unchanging("{november_statement} --meter roof-1 --meter Roof-1 --meter roof-1")
       == CommandResult { stdout }
   })
 }
@@ -143,7 +139,7 @@ test "a statement lists just the meters given, even one that was never heard fro
 test "a statement reports a chosen meter's damage, and no other's" with scenarios {
   with_tool(() => {
     set_up_four_closed_roofs()
-    expect run_command("{command} --meter roof-19 --meter roof-17 --apply").exit_code == 0
+    expect run_command("{on_december_10} --meter roof-19 --meter roof-17 --apply").exit_code == 0
     stdout = """
       roof-17 2026-11: ready to bill, 100 Wh (1 of 1,440 half hours)
       roof-18 2026-11: correction waiting (1 of 1,440 half hours)
@@ -152,13 +148,13 @@ test "a statement reports a chosen meter's damage, and no other's" with scenario
 
       """
 
-    expect run_unchanging("{statement} --brief --meter roof-18 --meter roof-17")
+    expect run_unchanging("{november_statement} --brief --meter roof-18 --meter roof-17")
       == CommandResult { stdout }
 
     // A ledger that has a header but no rows is damage too.
     write_file("out/ledgers/2026-11/roof-21.csv", ledger_header)
     for id in ["roof-20", "roof-21"] {
-      result = run_unchanging("{statement} --meter {id}")
+      result = run_unchanging("{november_statement} --meter {id}")
       expect result.exit_code == 1 and result.stderr.lines().size == 1
       expect result.stderr.contains("out/2026-11/{id}.csv: ")
       expect result.stdout
@@ -177,12 +173,13 @@ test "a meter with no rows isn't listed, but anyone's bad delivery is reported" 
   id = each("roof-99", "roof-1", "Roof-17", "roof-170")
   with_tool(() => {
     set_up_four_closed_roofs()
-    expect preview_and_apply("{command} --meter {id}") == CommandResult { stdout: nothing_to_do }
+    expect preview_and_apply("{on_december_10} --meter {id}")
+      == CommandResult { stdout: nothing_to_do }
 
     deliver("broken.csv", ["roof-18,{noon},3,lots"])
     stderr =
       "meter-compact: in/broken.csv: line 2: wh has to be a whole number from 0 to 2^63 - 1\n"
-    expect preview_and_apply("{command} --meter {id}")
+    expect preview_and_apply("{on_december_10} --meter {id}")
       == CommandResult { exit_code: 1, stdout: nothing_to_do, stderr }
   })
 }
@@ -202,14 +199,13 @@ test "an original that has another meter's rows stays, until one run closes both
 
       """
 
-    expect preview_and_apply("{command} --meter b") == CommandResult { stdout }
-    expect preview_and_apply("{command} --meter a").exit_code == 0
+    expect preview_and_apply("{on_december_10} --meter b") == CommandResult { stdout }
+    expect preview_and_apply("{on_december_10} --meter a").exit_code == 0
     expect names_in("in") == ["site.csv"]
 
-    expect preview_and_apply("{command} --meter a --meter b").exit_code == 0
+    expect preview_and_apply("{on_december_10} --meter a --meter b").exit_code == 0
     expect names_in("in").is_empty()
-    expect read_file("out/ledgers/2026-11/b.csv")
-      == "meter,start,revision,wh,fate,source,line\nb,{noon},1,8,kept,site.csv,3\n"
+    expect read_file("out/ledgers/2026-11/b.csv") == "{ledger_header}b,{noon},1,8,kept,site.csv,3\n"
   })
 }
 
@@ -231,12 +227,12 @@ test "that's the reason given, even if its own meter's month keeps it too" with 
 
       """
 
-    expect preview_and_apply("{command} --meter a") == CommandResult { stdout }
+    expect preview_and_apply("{on_december_10} --meter a") == CommandResult { stdout }
   })
 }
 
 test "an ID that no delivery could have is refused, and nothing is changed" with scenarios {
-  mode = each("", " --apply", " --statement 2026-11")
+  mode = each(Mode.all)
   with_tool(() => {
     deliver_three_roofs()
     for id in [
@@ -248,7 +244,7 @@ test "an ID that no delivery could have is refused, and nothing is changed" with
       "屋根",
       "m".repeat(245),
     ] {
-      result = run_unchanging("{command} --meter roof-18 --meter '{id}'{mode}")
+      result = run_unchanging("{on_december_10} --meter roof-18 --meter '{id}'{mode.option}")
       expect result.exit_code == 2 and result.stdout.is_empty()
       expect result.stderr.contains("--meter")
     }
@@ -259,18 +255,19 @@ test "any ID that a delivery could have can be chosen" with scenarios {
   id = each(Text("-north"), "_", "7", "m".repeat(244))
   with_tool(() => {
     deliver("1.csv", ["{id},{noon},1,7"])
-    expect preview_and_apply("{command} --meter={id}").exit_code == 0
+    expect preview_and_apply("{on_december_10} --meter={id}").exit_code == 0
     expect read_file("out/2026-11/{id}.csv") == "{header}{id},{noon},1,7\n"
   })
 }
 
 test "the same folders are refused, even if the ledger is another meter's" with scenarios {
-  mode = each("", " --apply", " --statement 2026-11")
+  mode = each(Mode.all)
   with_tool(() => {
     set_up_four_closed_roofs()
     for folders in ["out in", "in in/out", "nowhere out", "in out/2026-11/roof-17.csv"] {
-      refusal = run_unchanging("{folders}{mode}")
-      expect refusal.exit_code == 2 and run_unchanging("{folders}{mode} --meter a") == refusal
+      refusal = run_unchanging("{folders}{mode.option}")
+      expect refusal.exit_code == 2
+        and run_unchanging("{folders}{mode.option} --meter a") == refusal
     }
   })
 }
@@ -287,8 +284,8 @@ test "whatever interrupts a run, the other meter's files are left as they were" 
     write_month("2026-11/b", ["b,{noon},0,5"])
     deliver_site()
     before = all_files()
-    simulate(() => { _ = run_command("{command} --meter a --apply") })
-    expect run_command("{command} --meter a --apply").exit_code == 0
+    simulate(() => { _ = run_command("{on_december_10} --meter a --apply") })
+    expect run_command("{on_december_10} --meter a --apply").exit_code == 0
     scenarios.power_loss()
 
     var expected = copy before
@@ -304,7 +301,7 @@ test "a run for one meter and another at the same time act as if they took turns
   other = each("--apply --meter b", "--apply", "--statement 2026-11 --meter a")
   with_tool(() => {
     deliver_site()
-    check_concurrent("{command} --apply --meter a", "{command} {other}", busy: [
+    check_concurrent("{on_december_10} --apply --meter a", "{on_december_10} {other}", busy: [
       "another run is using",
     ])
   })
@@ -325,7 +322,7 @@ test "a shared delivery isn't said to wait for a month that has closed" with sce
 
         """
 
-      expect run_command("{command} --meter {meter} --apply") == CommandResult { stdout }
+      expect run_command("{on_december_10} --meter {meter} --apply") == CommandResult { stdout }
     }
 
     stdout = """
@@ -345,6 +342,6 @@ test "a shared delivery isn't said to wait for a month that has closed" with sce
 
       """
 
-    expect run_command("{command} --meter b --meter a --apply") == CommandResult { stdout }
+    expect run_command("{on_december_10} --meter b --meter a --apply") == CommandResult { stdout }
   })
 }

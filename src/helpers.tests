@@ -7,8 +7,22 @@ import ./main
 pub const header = "meter,start,revision,wh\n"
 pub const ledger_header = "meter,start,revision,wh,fate,source,line\n"
 
-// With the usual waiting period, November is past it and December isn't.
-pub const compact = "in out --today 2027-01-07"
+// The half hour that most readings here are for.
+pub const noon = "2026-11-30T12:00:00+09:00"
+
+// On both days November is past the usual waiting period. December isn't over on the first, and is
+// on its last day of waiting on the second.
+pub const on_december_10 = "in out --today 2026-12-10"
+pub const on_january_7 = "in out --today 2027-01-07"
+
+pub const november_statement = "{on_december_10} --statement 2026-11"
+
+// The kinds of run.
+pub table Mode | option: Str {
+  preview      | ""
+  apply        | " --apply"
+  statement    | " --statement 2026-11"
+}
 
 // Calls `scene` on a machine that has the command, and an empty archive, since it never makes one.
 pub fn with_tool(scene: fn()) {

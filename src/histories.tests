@@ -3,7 +3,7 @@ import file_details
 import io
 import system { FileTime }
 import server/scenarios { CommandResult, main_host, read_file, run_command, write_file }
-import ./helpers { as_another_user, compact, header, names_in, preview_and_apply, with_tool }
+import ./helpers { as_another_user, header, names_in, preview_and_apply, with_tool }
 import ./model { Age, Choice, Day, File, Model, Month, Reading, Roof, Value, Wait }
 
 // Each follows a good row, which then mustn't count.

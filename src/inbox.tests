@@ -1,11 +1,12 @@
 import file_details
 import sim
 import system { FakeDisk, FileTime }
+import ./helpers { header }
 import ./resolution
 
 with Fs, Disk, FileInfo, FileControl = FakeDisk.new()
 
-const one_row = "meter,start,revision,wh\na,2026-11-30T23:30:00+09:00,1,5\n"
+const one_row = "{header}a,2026-11-30T23:30:00+09:00,1,5\n"
 
 fn inbox_with(files: [(Str, Str)]) -> io.Folder {
   for (name, text) in files { Fs.write_file("inbox/{name}", text) }

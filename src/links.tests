@@ -3,11 +3,9 @@ import file_details
 import io
 import server/scenarios { CommandResult, main_host, read_file, run_command, write_file }
 import ./helpers {
-  compact, deliver, header, preview_and_apply, run_unchanging, with_tool, write_month,
+  deliver, header, noon, november_statement, on_december_10, preview_and_apply, run_unchanging,
+  with_tool, write_month,
 }
-
-const command = "in out --today 2026-12-10"
-const noon = "2026-11-30T12:00:00+09:00"
 
 fn make_link(name: Str, target: Path) {
   main_host().run_function(() => {
@@ -37,7 +35,7 @@ test "a statement reports a roof's folder that's a link" with scenarios {
 
       """
 
-    expect run_unchanging("{command} --statement 2026-11 --brief")
+    expect run_unchanging("{november_statement} --brief")
       == CommandResult { exit_code: 1, stdout, stderr: complaint("r") }
   })
 }
@@ -54,7 +52,7 @@ test "any link is reported once by every kind of run, and makes no other differe
   with_tool(() => {
     set_up()
     deliver("s/1.csv", ["s,{noon},1,5"])
-    (preview, statement) = ("{command}{meters}", "{command}{meters} --statement 2026-11")
+    (preview, statement) = ("{on_december_10}{meters}", "{november_statement}{meters}")
     (previewed, stated) = (run_unchanging(preview).stdout, run_unchanging(statement).stdout)
 
     make_link("in/{name}", target)
@@ -70,7 +68,7 @@ test "a hidden link is only counted, and one in a hidden folder isn't seen" with
     set_up()
     write_file("in/.late/readme.txt", "")
     for name in ["in/.r", "in/.late/r"] { make_link(name, "/here/roof") }
-    result = preview_and_apply(command)
+    result = preview_and_apply(on_december_10)
     expect result.exit_code == 0 and result.stdout.starts_with("Ignored 2 other files")
   })
 }

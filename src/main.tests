@@ -2,8 +2,8 @@
 import io
 import server/scenarios { CommandResult, check_concurrent, read_file, run_command, write_file }
 import ./helpers {
-  all_files, all_folders, as_another_user, compact, deliver, deliver_sample, header, names_in,
-  preview_and_apply, run_while, with_tool,
+  Mode, all_files, all_folders, as_another_user, deliver, deliver_sample, header, ledger_header,
+  names_in, on_december_10, on_january_7, preview_and_apply, run_while, with_tool,
 }
 
 test "a preview shows the monthly files and their originals, and changes nothing" with scenarios {
@@ -28,11 +28,12 @@ test "a preview shows the monthly files and their originals, and changes nothing
 
       """
 
-    expect run_command(compact) == CommandResult { stdout }
+    expect run_command(on_january_7) == CommandResult { stdout }
     expect all_files() == before
-    expect run_command("{compact} --brief").stdout.lines()
+    expect run_command("{on_january_7} --brief").stdout.lines()
       == stdout.lines().filter(line => not line.contains(" a/"))
-    expect run_command("{compact} --wait-days 6").stdout.contains("Would close 2 months, remove 4 ")
+    expect run_command("{on_january_7} --wait-days 6").stdout
+      .contains("Would close 2 months, remove 4 ")
   })
 }
 
@@ -54,7 +55,7 @@ test "a conflict names both rows, and holds only its own meter's month" with sce
 
       """
 
-    expect run_command(compact) == CommandResult { exit_code: 1, stdout }
+    expect run_command(on_january_7) == CommandResult { exit_code: 1, stdout }
   })
 }
 
@@ -71,7 +72,7 @@ test "a file's name can't forge a line of the report or of an error" with scenar
   with_tool(() => {
     deliver("1\n.csv", ["a,2026-11-01T12:00:00+09:00,1,10"])
     deliver("2\n.csv", ["a,2026-11-01T12:00:00+09:00,1,ten"])
-    result = run_command(compact)
+    result = run_command(on_january_7)
     expect result.exit_code == 1 and result.stdout.contains("replaces      1\u{fffd}.csv\n")
     expect result.stderr
       == "meter-compact: in/2\u{fffd}.csv: line 2: wh has to be a whole number from 0 to 2^63 - 1\n"
@@ -97,15 +98,14 @@ test "a run that can't start exits with 2" with scenarios {
 test "--apply writes the kept readings and a ledger, and clears the originals" with scenarios {
   with_tool(() => {
     deliver_sample()
-    result = run_command("{compact} --apply")
+    result = run_command("{on_january_7} --apply")
     expect result.exit_code == 0
     expect result.stdout.ends_with("Closed 1 month, removed 3 originals and left 1.\n")
     expect names_in("in") == ["a/4.csv"]
     expect names_in("out") == ["2026-11/a.csv", "ledgers/2026-11/a.csv"]
     expect read_file("out/2026-11/a.csv")
       == "{header}a,2026-11-30T12:00:00+09:00,2,1200\na,2026-11-30T23:30:00+09:00,1,3\n"
-    expect read_file("out/ledgers/2026-11/a.csv") == """
-      meter,start,revision,wh,fate,source,line
+    expect read_file("out/ledgers/2026-11/a.csv") == ledger_header + """
       a,2026-11-30T12:00:00+09:00,1,1000,superseded,a/1.csv,2
       a,2026-11-30T12:00:00+09:00,2,1200,kept,a/2.csv,2
       a,2026-11-30T12:00:00+09:00,2,1200,repeated,a/3.csv,2
@@ -114,7 +114,7 @@ test "--apply writes the kept readings and a ledger, and clears the originals" w
       """
 
     once = all_files()
-    expect run_command("{compact} --apply").exit_code == 0
+    expect run_command("{on_january_7} --apply").exit_code == 0
     expect all_files() == once
   })
 }
@@ -122,16 +122,16 @@ test "--apply writes the kept readings and a ledger, and clears the originals" w
 test "a closed month absorbs a correction, but not a conflict" with scenarios {
   with_tool(() => {
     deliver("1.csv", ["a,2026-11-01T12:00:00+09:00,1,10"])
-    expect run_command("{compact} --apply").exit_code == 0
+    expect run_command("{on_january_7} --apply").exit_code == 0
 
     deliver("2.csv", ["a,2026-11-01T12:00:00+09:00,1,11"])
     before = all_files()
-    expect run_command("{compact} --apply").exit_code == 1
+    expect run_command("{on_january_7} --apply").exit_code == 1
     expect all_files() == before
 
     deliver("3.csv", ["a,2026-11-01T12:00:00+09:00,2,12"])
-    expect run_command(compact).stdout.contains("superseded    2 rows, 21 Wh")
-    expect run_command("{compact} --apply").exit_code == 0
+    expect run_command(on_january_7).stdout.contains("superseded    2 rows, 21 Wh")
+    expect run_command("{on_january_7} --apply").exit_code == 0
     expect read_file("out/2026-11/a.csv") == "{header}a,2026-11-01T12:00:00+09:00,2,12\n"
   })
 }
@@ -175,8 +175,7 @@ test "a month that closed early takes a correction at once, while others wait" w
 
     expect preview_and_apply("in out --today 2026-12-02") == CommandResult { stdout }
     expect read_file("out/2026-11/roof-17.csv") == "{header}{correction}\n"
-    expect read_file("out/ledgers/2026-11/roof-17.csv") == """
-      meter,start,revision,wh,fate,source,line
+    expect read_file("out/ledgers/2026-11/roof-17.csv") == ledger_header + """
       roof-17,2026-11-30T12:00:00+09:00,1,1200,superseded,noon.csv,2
       roof-17,2026-11-30T12:00:00+09:00,2,100,kept,fix.csv,2
 
@@ -232,7 +231,7 @@ test "a correction is shown even if its totals are equal, but a stale row is non
     ])
 
     deliver("b.csv", ["roof-18,2026-11-30T12:00:00+09:00,2,700"])
-    expect run_command("{compact} --apply").exit_code == 0
+    expect run_command("{on_january_7} --apply").exit_code == 0
     deliver("swap.csv", [
       "roof-17,2026-11-30T12:00:00+09:00,2,200",
       "roof-17,2026-11-30T12:30:00+09:00,2,100",
@@ -256,13 +255,13 @@ test "a correction is shown even if its totals are equal, but a stale row is non
 
       """
 
-    expect run_command("in out --today 2026-12-10 --brief") == CommandResult { stdout }
+    expect run_command("{on_december_10} --brief") == CommandResult { stdout }
   })
 }
 
 test "a ledger with no rows doesn't make its month a closed one" with scenarios {
   with_tool(() => {
-    write_file("out/ledgers/2026-11/a.csv", "meter,start,revision,wh,fate,source,line\n")
+    write_file("out/ledgers/2026-11/a.csv", ledger_header)
     deliver("1.csv", ["a,2026-11-01T12:00:00+09:00,1,10"])
     expect preview_and_apply("in out --today 2026-12-02").stdout
       .starts_with("a 2026-11: open, waiting 6 more days")
@@ -270,14 +269,14 @@ test "a ledger with no rows doesn't make its month a closed one" with scenarios 
 }
 
 test "a run with the folders swapped is refused, and changes nothing" with scenarios {
-  (archive, option) = (each("in", "elsewhere"), each("", " --apply"))
+  (archive, mode) = (each("in", "elsewhere"), each(Mode.all))
   with_tool(() => {
     close_november_early()
     deliver("other.csv", ["roof-18,2026-11-30T12:00:00+09:00,1,700"])
     before = (all_files(), all_folders())
     stderr = "meter-compact: INBOX looks like an archive, "
       + "since it has the ledger out/ledgers/2026-11/roof-17.csv\n"
-    expect run_command("out {archive} --today 2026-12-10{option}")
+    expect run_command("out {archive} --today 2026-12-10{mode.option}")
       == CommandResult { exit_code: 2, stderr }
     expect (all_files(), all_folders()) == before
   })
@@ -297,7 +296,7 @@ test "a delivery that only has a ledger's name is still a delivery" with scenari
 
       """
 
-    expect run_command("in out --today 2026-12-10 --apply") == CommandResult { stdout }
+    expect run_command("{on_december_10} --apply") == CommandResult { stdout }
   })
 }
 
@@ -306,7 +305,7 @@ test "a file that someone else put in the archive isn't overwritten" with scenar
     deliver_sample()
     write_file("out/2026-11/a.csv", "{header}a,2026-11-01T12:00:00+09:00,1,10\n")
     before = all_files()
-    result = run_command("{compact} --apply")
+    result = run_command("{on_january_7} --apply")
     expect result.exit_code == 1 and all_files() == before
     expect result.stderr
       == "meter-compact: a 2026-11 can't be closed: out/2026-11/a.csv: "
@@ -317,7 +316,7 @@ test "a file that someone else put in the archive isn't overwritten" with scenar
 test "a delivery that crosses a month boundary goes when its last month closes" with scenarios {
   with_tool(() => {
     deliver_sample()
-    expect run_command("{compact} --apply").exit_code == 0
+    expect run_command("{on_january_7} --apply").exit_code == 0
     november = read_file("out/ledgers/2026-11/a.csv")
 
     expect run_command("in out --today 2027-01-08 --apply").exit_code == 0
@@ -331,7 +330,7 @@ test "a delivery with a bad row stays, and none of its rows count" with scenario
     deliver("bad.csv", ["a,2026-11-01T12:00:00+09:00,2,99", "a,2026-11-01T12:30:00+09:00,1,"])
     deliver("good.csv", ["a,2026-11-01T12:00:00+09:00,1,10"])
     write_file("in/readme.txt", "hello")
-    expect run_command("{compact} --apply").exit_code == 1
+    expect run_command("{on_january_7} --apply").exit_code == 1
     expect names_in("in") == ["bad.csv", "readme.txt"]
     expect read_file("out/2026-11/a.csv") == "{header}a,2026-11-01T12:00:00+09:00,1,10\n"
   })
@@ -341,7 +340,7 @@ test "an original that a crash left set aside is cleared under its old name" wit
   with_tool(() => {
     deliver("1.csv.clearing", ["a,2026-11-01T12:00:00+09:00,1,10"])
     deliver("1.csv", ["a,2026-11-01T12:00:00+09:00,2,11"])
-    expect run_command("{compact} --apply").exit_code == 0
+    expect run_command("{on_january_7} --apply").exit_code == 0
     expect names_in("in").is_empty()
     ledger = read_file("out/ledgers/2026-11/a.csv") else panic("the month has closed")
     expect ledger.contains(",1,10,superseded,1.csv,2\n") and ledger.contains(",2,11,kept,1.csv,2\n")
@@ -355,15 +354,15 @@ test "one that has to stay set aside doesn't keep a newer one of its name" with 
     deliver("1.csv", ["a,2026-11-01T12:00:00+09:00,1,11"])
     before = read_file("in/1.csv.clearing")
     if is_interrupted {
-      simulate(() => { _ = run_command("{compact} --apply") })
-      expect run_command("{compact} --apply").exit_code == 0
+      simulate(() => { _ = run_command("{on_january_7} --apply") })
+      expect run_command("{on_january_7} --apply").exit_code == 0
     } else {
-      expect preview_and_apply(compact).exit_code == 0
+      expect preview_and_apply(on_january_7).exit_code == 0
     }
 
     expect names_in("in") == ["1.csv.clearing"] and read_file("in/1.csv.clearing") == before
     expect read_file("out/ledgers/2026-11/a.csv")
-      == "meter,start,revision,wh,fate,source,line\na,2026-11-01T12:00:00+09:00,1,11,kept,1.csv,2\n"
+      == "{ledger_header}a,2026-11-01T12:00:00+09:00,1,11,kept,1.csv,2\n"
   })
 }
 
@@ -372,7 +371,7 @@ test "a preview foresees that an original's name is too long to set aside" with 
   with_tool(() => {
     name = "{"n".repeat(size - 4)}.csv"
     deliver(name, ["a,2026-11-01T12:00:00+09:00,1,10"])
-    expect preview_and_apply(compact).exit_code == if is_cleared { 0 } else { 1 }
+    expect preview_and_apply(on_january_7).exit_code == if is_cleared { 0 } else { 1 }
     expect names_in("in").is_empty() == is_cleared
     expect read_file("out/2026-11/a.csv") == "{header}a,2026-11-01T12:00:00+09:00,1,10\n"
   })
@@ -382,7 +381,7 @@ test "a preview foresees that a meter's id is too long to name its files" with s
   (size, fits) = each((244, true), (245, false), (252, false))
   with_tool(() => {
     deliver("1.csv", ["{"m".repeat(size)},2026-11-01T12:00:00+09:00,1,10"])
-    expect preview_and_apply(compact).exit_code == if fits { 0 } else { 1 }
+    expect preview_and_apply(on_january_7).exit_code == if fits { 0 } else { 1 }
     expect names_in("in").is_empty() == fits
   })
 }
@@ -390,7 +389,6 @@ test "a preview foresees that a meter's id is too long to name its files" with s
 test "where the system can't say whether an upload is open, it stays for a while" with scenarios {
   with_tool(() => {
     (first, second) = ("a,2026-11-30T12:00:00+09:00,1,900", "a,2026-11-30T12:30:00+09:00,1,800")
-    command = "in out --today 2026-12-10"
     deliver("late.csv", [first])
     stdout = """
       a 2026-11: would close, past its waiting period (1 of 1,440 half hours)
@@ -404,23 +402,22 @@ test "where the system can't say whether an upload is open, it stays for a while
 
       """
 
-    expect as_another_user(() => preview_and_apply(command)) == CommandResult { stdout }
+    expect as_another_user(() => preview_and_apply(on_december_10)) == CommandResult { stdout }
     expect read_file("out/2026-11/a.csv") == "{header}{first}\n"
 
     deliver("late.csv", [first, second])
     scenarios.wait(30m)
-    expect as_another_user(() => preview_and_apply(command)).exit_code == 0
+    expect as_another_user(() => preview_and_apply(on_december_10)).exit_code == 0
     expect names_in("in").is_empty()
     expect read_file("out/ledgers/2026-11/a.csv")
-      == "meter,start,revision,wh,fate,source,line\n"
-        + "{first},kept,late.csv,2\n{second},kept,late.csv,3\n"
+      == "{ledger_header}{first},kept,late.csv,2\n{second},kept,late.csv,3\n"
   })
 }
 
 // November is closed, so the ledger has the only copy of a row when the next run replaces it.
 fn close_november_and_deliver_more() {
   deliver("early.csv", ["a,2026-11-01T12:00:00+09:00,1,7"])
-  expect run_command("{compact} --apply").exit_code == 0
+  expect run_command("{on_january_7} --apply").exit_code == 0
   deliver("late.csv", ["a,2026-11-02T12:00:00+09:00,1,8"])
   deliver("next.csv", ["a,2026-11-02T12:00:00+09:00,2,9", "a,2026-12-01T12:00:00+09:00,1,1"])
 }
@@ -430,8 +427,7 @@ fn expect_november_compacted() {
     == ["in/next.csv", "out/2026-11/a.csv", "out/ledgers/2026-11/a.csv"]
   expect read_file("out/2026-11/a.csv")
     == "{header}a,2026-11-01T12:00:00+09:00,1,7\na,2026-11-02T12:00:00+09:00,2,9\n"
-  expect read_file("out/ledgers/2026-11/a.csv") == """
-    meter,start,revision,wh,fate,source,line
+  expect read_file("out/ledgers/2026-11/a.csv") == ledger_header + """
     a,2026-11-01T12:00:00+09:00,1,7,kept,early.csv,2
     a,2026-11-02T12:00:00+09:00,1,8,superseded,late.csv,2
     a,2026-11-02T12:00:00+09:00,2,9,kept,next.csv,2
@@ -442,8 +438,8 @@ fn expect_november_compacted() {
 test "after a kill, a power cut or a disk failure, the next run finishes the work" with scenarios {
   with_tool(() => {
     close_november_and_deliver_more()
-    simulate(() => { _ = run_command("{compact} --apply") })
-    expect run_command("{compact} --apply").exit_code == 0
+    simulate(() => { _ = run_command("{on_january_7} --apply") })
+    expect run_command("{on_january_7} --apply").exit_code == 0
     scenarios.power_loss()
     expect_november_compacted()
   })
@@ -472,8 +468,7 @@ test "so it does if the archive's folder has only just been made" with scenarios
 
     // The power cut may undo a removal that the first run didn't get to sync.
     expect run_command(command).exit_code == 0 and names_in("in").is_empty()
-    expect read_file("new/out/ledgers/2026-11/a.csv")
-      == "meter,start,revision,wh,fate,source,line\n{row},kept,1.csv,2\n"
+    expect read_file("new/out/ledgers/2026-11/a.csv") == "{ledger_header}{row},kept,1.csv,2\n"
   })
 }
 
@@ -491,25 +486,20 @@ test "whichever call to the disk fails, a run with the folders swapped is refuse
 test "a power cut after a run brings back no original in a subfolder" with scenarios {
   with_tool(() => {
     deliver_sample()
-    expect run_command("{compact} --apply").exit_code == 0
+    expect run_command("{on_january_7} --apply").exit_code == 0
     scenarios.power_loss()
     expect names_in("in") == ["a/4.csv"]
   })
 }
 
-table Command | arguments: Str {
-  preview     | "in out --today 2027-01-07"
-  apply       | "in out --today 2027-01-07 --apply"
-  statement   | "in out --today 2027-01-07 --statement 2026-11"
-  other_inbox | "other out --today 2027-01-07 --apply"
-}
-
 test "two runs at once act as if one ran after the other" with scenarios {
-  (first, second) = (each(Command.all), each(Command.all))
+  commands =
+    Mode.all.map(mode => "{on_january_7}{mode.option}") + ["other out --today 2027-01-07 --apply"]
+  (first, second) = (each(commands), each(commands))
   with_tool(() => {
     deliver("1.csv", ["a,2026-11-01T12:00:00+09:00,1,7"])
     write_file("other/2.csv", "{header}a,2026-11-02T12:00:00+09:00,1,8\n")
-    check_concurrent(first.arguments, second.arguments, busy: ["another run is using"])
+    check_concurrent(first, second, busy: ["another run is using"])
   })
 }
 
@@ -517,9 +507,9 @@ test "a correction that arrives under the same name during a run isn't lost" wit
   with_tool(() => {
     deliver("1.csv", ["a,2026-11-01T12:00:00+09:00,1,7"])
     correction = "a,2026-11-01T12:00:00+09:00,2,8"
-    if run_while("{compact} --apply", () => deliver("1.csv", [correction])) is none { return }
+    if run_while("{on_january_7} --apply", () => deliver("1.csv", [correction])) is none { return }
 
-    expect run_command("{compact} --apply").exit_code == 0
+    expect run_command("{on_january_7} --apply").exit_code == 0
     expect read_file("out/2026-11/a.csv") == "{header}{correction}\n" and names_in("in").is_empty()
   })
 }
@@ -528,11 +518,11 @@ test "nor is another meter's row that's added to a chosen meter's original" with
   with_tool(() => {
     (ours, theirs) = ("a,2026-11-01T12:00:00+09:00,1,7", "b,2026-11-01T12:00:00+09:00,1,8")
     deliver("1.csv", [ours])
-    result = run_while("{compact} --apply --meter a", () => deliver("1.csv", [ours, theirs]))
+    result = run_while("{on_january_7} --apply --meter a", () => deliver("1.csv", [ours, theirs]))
     if result is none { return }
 
     expect names_in("out") == ["2026-11/a.csv", "ledgers/2026-11/a.csv"]
-    expect run_command("{compact} --apply").exit_code == 0
+    expect run_command("{on_january_7} --apply").exit_code == 0
     expect read_file("out/2026-11/b.csv") == "{header}{theirs}\n" and names_in("in").is_empty()
   })
 }
@@ -544,7 +534,8 @@ test "nor is an upload that starts over during a run, where the system can't say
     scenarios.wait(1h)
 
     // So far it has only a row that's accounted for, so nothing but its time shows that it's new.
-    result = as_another_user(() => run_while("{compact} --apply", () => deliver("1.csv", [row])))
+    result =
+      as_another_user(() => run_while("{on_january_7} --apply", () => deliver("1.csv", [row])))
     if result is none { return }
     expect names_in("in") == ["1.csv"]
   })
@@ -554,7 +545,7 @@ test "if a file is spoiled as it's written, its originals stay" with scenarios {
   spoiled = each("out/2026-11/.a.csv.draft", "out/ledgers/2026-11/.a.csv.draft")
   with_tool(() => {
     deliver("1.csv", ["a,2026-11-01T12:00:00+09:00,1,7"])
-    _ = run_while("{compact} --apply", () => {
+    _ = run_while("{on_january_7} --apply", () => {
       if read_file(spoiled) is some(text) { write_file(spoiled, text.replace(",1,7", ",1,9")) }
     })
 

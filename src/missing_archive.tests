@@ -1,7 +1,7 @@
 // These tests run the real main with an ARCHIVE that isn't there, on a simulated machine.
 import file_details
 import server/scenarios { CommandResult, main_host }
-import ./helpers { compact, deliver, run_unchanging, with_tool, write_month }
+import ./helpers { Mode, deliver, november_statement, run_unchanging, with_tool, write_month }
 
 // November is closed at 150 Wh, and a correction to 51 Wh is waiting.
 fn set_up_correction() {
@@ -23,8 +23,8 @@ test "a mistyped ARCHIVE is refused, and the correction still waits for the real
     with scenarios {
   with_tool(() => {
     set_up_correction()
-    for mode in [" --apply", "", " --statement 2026-11"] {
-      expect run_unchanging("in otu --today 2026-12-10{mode}") == refusal("otu")
+    for mode in Mode.all {
+      expect run_unchanging("in otu --today 2026-12-10{mode.option}") == refusal("otu")
     }
 
     stdout = """
@@ -34,18 +34,17 @@ test "a mistyped ARCHIVE is refused, and the correction still waits for the real
 
       """
 
-    expect run_unchanging("in out --today 2026-12-10 --statement 2026-11 --brief")
-      == CommandResult { stdout }
+    expect run_unchanging("{november_statement} --brief") == CommandResult { stdout }
   })
 }
 
 test "however ARCHIVE is missing, no kind of run reports or changes anything" with scenarios {
   path = each("new", "new/", "new/out", "new/./out", "out/new", "/tmp/new", "dangling")
-  mode = each("", " --apply", " --statement 2026-11")
+  mode = each(Mode.all)
   meters = each("", " --meter r", " --meter nobody")
   with_tool(() => {
     set_up_correction()
     main_host().run_function(() => file_details.make_symlink("nowhere", "dangling"))
-    expect run_unchanging("in {path} --today 2026-12-10{mode}{meters}") == refusal(path)
+    expect run_unchanging("in {path} --today 2026-12-10{mode.option}{meters}") == refusal(path)
   })
 }

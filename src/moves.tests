@@ -3,10 +3,10 @@ import file_details
 import io
 import system { FileTime }
 import server/scenarios { CommandResult, main_host, read_file, run_command, write_file }
-import ./helpers { deliver, header, ledger_header, names_in, run_while, with_tool, write_month }
-
-const command = "in out --today 2026-12-10"
-const noon = "2026-11-30T12:00:00+09:00"
+import ./helpers {
+  Mode, deliver, header, ledger_header, names_in, noon, november_statement, on_december_10,
+  run_while, with_tool, write_month,
+}
 
 // --apply may have removed it already.
 fn move(from: Str, to: Str) {
@@ -38,7 +38,7 @@ test "a correction that's moved during a statement isn't billed over" with scena
   with_tool(() => {
     set_up()
     deliver("incoming/fix.csv", ["r,{noon},2,7"])
-    result = run_while("{command} --statement 2026-11 --brief", () => move(from, to)) else return
+    result = run_while("{november_statement} --brief", () => move(from, to)) else return
     expect gives_error(result) or result.stdout == """
       r 2026-11: correction waiting (1 of 1,440 half hours)
         correction    from 100 Wh to 7 Wh
@@ -52,15 +52,9 @@ test "a conflict holds its month open, though one side's folder is renamed" with
   with_tool(() => {
     deliver("c1.csv", ["c,{noon},1,100"])
     deliver("incoming/c2.csv", ["c,{noon},1,150"])
-    result = run_while("{command} --apply", () => move("incoming", "incoming2")) else return
+    result = run_while("{on_december_10} --apply", () => move("incoming", "incoming2")) else return
     expect result.exit_code == 1 and names_in("out").is_empty()
   })
-}
-
-table Mode  | option: Str {
-  preview   | ""
-  apply     | " --apply"
-  statement | " --statement 2026-11"
 }
 
 // Each place for a delivery, and each place that it or a folder above it can then go. Those come
@@ -90,7 +84,7 @@ test "wherever and whenever a delivery moves, its rows count once or there's an 
   with_tool(() => {
     set_up()
     deliver(name, ["r,{noon},2,7"])
-    result = run_while("{command} --meter r{mode.option}", () => {
+    result = run_while("{on_december_10} --meter r{mode.option}", () => {
       move(from, to)
       if is_name_reused { deliver(name, ["north,{noon},1,5"]) }
     }) else return
@@ -113,7 +107,7 @@ test "and a bad one is reported, even if its roof's clock is ahead" with scenari
       file_details.set_times(inbox.inside(name) else panic("it's a plain path"), modified, modified)
     })
 
-    expect gives_error(run_while(command, () => move(from, to)) else return)
+    expect gives_error(run_while(on_december_10, () => move(from, to)) else return)
   })
 }
 
@@ -126,7 +120,7 @@ test "so is a link that's moved" with scenarios {
       file_details.make_symlink("/here/out", "in/new/link")
     })
 
-    expect gives_error(run_while(command, () => move("new/link", to)) else return)
+    expect gives_error(run_while(on_december_10, () => move("new/link", to)) else return)
   })
 }
 
@@ -134,14 +128,14 @@ test "a new arrival is no error, and counts in that run or the next" with scenar
   (name, mode) = (each("a.csv", "west/2.csv", "new/1.csv", "east/1.csv"), each(Mode.all))
   with_tool(() => {
     set_up()
-    result = run_while("{command}{mode.option}", () => {
+    result = run_while("{on_december_10}{mode.option}", () => {
       deliver(".upload", ["r,{noon},2,7"])
       if name == "new/1.csv" { main_host().run_function(() => io.make_folders("in/new")) }
       move(".upload", name)
     }) else return
 
     expect result.exit_code == 0 and result.stderr.is_empty()
-    expect run_command("{command} --apply").exit_code == 0
+    expect run_command("{on_december_10} --apply").exit_code == 0
     expect read_file("out/ledgers/2026-11/r.csv")
       == "{ledger_header}r,{noon},1,100,superseded,old.csv,2\nr,{noon},2,7,kept,{name},2\n"
   })
@@ -151,7 +145,7 @@ test "nor is an upload that isn't whole yet, once the inbox has been read" with 
   text = each(Text(""), header, "{header}r,{noon},2,7")
   with_tool(() => {
     set_up()
-    result = run_while("{command} --apply", () => {
+    result = run_while("{on_december_10} --apply", () => {
       move("west/1.csv", "west/.gone")  // It's read last, so the report shows when this happened.
       write_file("in/upload.csv", text)
     }) else return
@@ -164,13 +158,13 @@ test "nor is an upload that isn't whole yet, once the inbox has been read" with 
 test "an original that's replaced during a run is removed once, or else reported" with scenarios {
   with_tool(() => {
     deliver("1.csv", ["r,{noon},1,100"])
-    result = run_while("{command} --apply", () => {
+    result = run_while("{on_december_10} --apply", () => {
       deliver(".upload", ["s,{noon},1,7"])
       move(".upload", "1.csv")
     }) else return
 
     expect result.exit_code == 0 or result.stderr.contains("has changed since it was read")
-    expect run_command("{command} --apply").exit_code == 0
+    expect run_command("{on_december_10} --apply").exit_code == 0
     expect names_in("in").is_empty() and read_file("out/2026-11/s.csv") == "{header}s,{noon},1,7\n"
   })
 }

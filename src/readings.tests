@@ -1,4 +1,5 @@
-const header = "meter,start,revision,wh\n"
+import ./helpers { header }
+
 const delivery = "{header}roof-1,2026-11-30T23:30:00+09:00,1,120\nroof-1,2026-11-30T15:00:00Z,2,0\n"
 
 fn complaint(contents: [u8]) -> Text {

@@ -2,17 +2,15 @@
 import file_details
 import server/scenarios { CommandResult, main_host, run_command, write_file }
 import ./helpers {
-  compact, deliver, run_unchanging, with_tool, write_ledger, write_month, write_monthly,
+  deliver, noon, november_statement, on_december_10, run_unchanging, with_tool, write_ledger,
+  write_month, write_monthly,
 }
-
-const november = "in out --statement 2026-11 --today 2026-12-10"
 
 fn set_up_five_roofs() {
   write_month("2026-09/roof-16", ["roof-16,2026-09-15T12:00:00+09:00,1,800"])
-  (noon, night) =
-    ("roof-17,2026-11-30T12:00:00+09:00,1,1200", "roof-17,2026-11-30T23:30:00+09:00,1,5")
-  write_monthly("2026-11/roof-17", [noon, night])
-  write_ledger("2026-11/roof-17", ["{noon},kept,noon.csv,2", "{night},kept,night.csv,2"])
+  (midday, night) = ("roof-17,{noon},1,1200", "roof-17,2026-11-30T23:30:00+09:00,1,5")
+  write_monthly("2026-11/roof-17", [midday, night])
+  write_ledger("2026-11/roof-17", ["{midday},kept,noon.csv,2", "{night},kept,night.csv,2"])
   write_month("2026-10/roof-19", ["roof-19,2026-10-15T12:00:00+09:00,1,900"])
   write_monthly("2026-11/roof-20", ["roof-20,2026-11-01T00:00:00+09:00,2,300"])
   write_ledger("2026-11/roof-20", [
@@ -47,7 +45,7 @@ test "a statement gives each meter's state and gaps, whatever the waiting period
       """
 
     for option in ["", " --wait-days 0", " --wait-days 99"] {
-      expect run_unchanging("{november}{option}") == CommandResult { stdout }
+      expect run_unchanging("{november_statement}{option}") == CommandResult { stdout }
     }
   })
 }
@@ -77,8 +75,8 @@ test "a correction holds its meter back until it's merged" with scenarios {
 
       """
 
-    expect run_unchanging(november) == CommandResult { stdout: waiting }
-    expect run_unchanging("{november} --brief").stdout.lines() == waiting.lines()
+    expect run_unchanging(november_statement) == CommandResult { stdout: waiting }
+    expect run_unchanging("{november_statement} --brief").stdout.lines() == waiting.lines()
       .filter(line => not line.contains("changes") and not line.contains("missing"))
 
     merged = """
@@ -109,7 +107,7 @@ test "a correction holds its meter back until it's merged" with scenarios {
 
       """
 
-    expect run_command("in out --today 2026-12-10 --apply") == CommandResult { stdout: merged }
+    expect run_command("{on_december_10} --apply") == CommandResult { stdout: merged }
 
     ready = """
       roof-17 2026-11: ready to bill, 145 Wh (3 of 1,440 half hours)
@@ -120,13 +118,12 @@ test "a correction holds its meter back until it's merged" with scenarios {
 
       """
 
-    expect run_unchanging("{november} --brief") == CommandResult { stdout: ready }
+    expect run_unchanging("{november_statement} --brief") == CommandResult { stdout: ready }
   })
 }
 
 test "damage and conflicts aren't billed, and the rest add up exactly" with scenarios {
   with_tool(() => {
-    noon = "2026-11-30T12:00:00+09:00"
     write_ledger("2026-11/roof-1", [
       "roof-1,{noon},1,1200,superseded,a.csv,2",
       "roof-1,{noon},2,100,kept,b.csv,2",
@@ -158,7 +155,8 @@ test "damage and conflicts aren't billed, and the rest add up exactly" with scen
 
       """
 
-    expect run_unchanging("{november} --brief") == CommandResult { exit_code: 1, stdout, stderr }
+    expect run_unchanging("{november_statement} --brief")
+      == CommandResult { exit_code: 1, stdout, stderr }
   })
 }
 
@@ -193,7 +191,7 @@ test "a malformed month, or --apply, gets no statement" with scenarios {
       expect result.exit_code == 2 and result.stdout.is_empty()
     }
 
-    result = run_unchanging("{november} --apply")
+    result = run_unchanging("{november_statement} --apply")
     expect result.exit_code == 2 and result.stdout.is_empty() and result.stderr.contains("--apply")
   })
 }
@@ -223,7 +221,7 @@ test "a bad delivery is reported, and holds no meter back" with scenarios {
     write_month("2026-11/a", [noon_row])
     deliver("bad.csv", ["a,2026-11-30T12:00:00+09:00,2,8", "b,2026-11-30T12:00:00+09:00,1,"])
     stderr = "meter-compact: in/bad.csv: line 3: wh has to be a whole number from 0 to 2^63 - 1\n"
-    expect run_unchanging("{november} --brief")
+    expect run_unchanging("{november_statement} --brief")
       == CommandResult { exit_code: 1, stdout: one_bill, stderr }
   })
 }
@@ -235,7 +233,7 @@ test "what's wrong with another month, or with an original's name, doesn't matte
     write_file("out/2026-09", "")
     deliver("1.csv", ["a,2026-10-01T12:00:00+09:00,1,1", "a,2026-10-01T12:00:00+09:00,1,2"])
     deliver("{"n".repeat(250)}.csv", [noon_row])
-    expect run_unchanging("{november} --brief") == CommandResult { stdout: one_bill }
+    expect run_unchanging("{november_statement} --brief") == CommandResult { stdout: one_bill }
   })
 }
 
@@ -244,7 +242,7 @@ test "damage comes before a conflict, and has no further lines" with scenarios {
     deliver("1.csv", [noon_row, "a,2026-11-30T12:00:00+09:00,1,8"])
     name = each("2026-11/a.csv", "ledgers/2026-11/a.csv")
     write_file("out/{name}{each("", "/inside")}", "garbage\n")
-    result = run_unchanging(november)
+    result = run_unchanging(november_statement)
     expect result.exit_code == 1 and result.stderr.contains("out/{name}: ")
     expect result.stdout
       == "a 2026-11: damaged\nReady to bill: 0 meters, 0 Wh. Not ready: 1 meter.\n"
@@ -262,7 +260,8 @@ test "a folder of either month that can't be listed stops the statement" with sc
 
     stderr = "meter-compact: out/{folder}: access is denied\n"
     for option in ["", " --meter roof-17", " --meter roof-99"] {
-      expect run_unchanging("{november}{option}") == CommandResult { exit_code: 2, stderr }
+      expect run_unchanging("{november_statement}{option}")
+        == CommandResult { exit_code: 2, stderr }
     }
   })
 }
@@ -281,15 +280,15 @@ test "an interrupted correction is never billed at its old total" with scenarios
   with_tool(() => {
     write_month("2026-11/a", ["a,2026-11-30T12:00:00+09:00,0,900"])
     deliver("fix.csv", [noon_row])
-    simulate(() => { _ = run_command("in out --today 2026-12-10 --apply") })
+    simulate(() => { _ = run_command("{on_december_10} --apply") })
 
     // The simulation may cut the power after any later command, which changes the files.
-    stdout = run_command("{november} --brief").stdout
+    stdout = run_command("{november_statement} --brief").stdout
     expect stdout == one_bill
       or stdout.ends_with("Ready to bill: 0 meters, 0 Wh. Not ready: 1 meter.\n")
 
-    expect run_command("in out --today 2026-12-10 --apply").exit_code == 0
-    expect run_command("{november} --brief") == CommandResult { stdout: one_bill }
+    expect run_command("{on_december_10} --apply").exit_code == 0
+    expect run_command("{november_statement} --brief") == CommandResult { stdout: one_bill }
   })
 }
 
@@ -299,11 +298,11 @@ test "whichever call to the disk fails, a statement is right or says that it has
     write_month("2026-10/b", ["b,2026-10-30T12:00:00+09:00,1,5"])
     write_month("2026-11/a", [noon_row])
     deliver("fix.csv", ["a,2026-11-30T12:00:00+09:00,2,8"])
-    right = run_command(november)
+    right = run_command(november_statement)
     most_calls = 200
     calls = each(0..=most_calls)
     main_host().edit_disk(disk => { disk.failing_calls = [calls] })
-    result = run_unchanging(november)
+    result = run_unchanging(november_statement)
     expect result == right
       or (calls < most_calls and result.exit_code != 0 and not result.stderr.is_empty())
   })
