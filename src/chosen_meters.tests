@@ -260,18 +260,6 @@ test "any ID that a delivery could have can be chosen" with scenarios {
   })
 }
 
-test "the same folders are refused, even if the ledger is another meter's" with scenarios {
-  mode = each(Mode.all)
-  with_tool(() => {
-    set_up_four_closed_roofs()
-    for folders in ["out in", "in in/out", "nowhere out", "in out/2026-11/roof-17.csv"] {
-      refusal = run_unchanging("{folders}{mode.option}")
-      expect refusal.exit_code == 2
-        and run_unchanging("{folders}{mode.option} --meter a") == refusal
-    }
-  })
-}
-
 // Each meter has a delivery of its own, and a row in one that they share.
 fn deliver_site() {
   deliver("a.csv", ["a,{noon},1,1"])

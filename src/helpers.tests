@@ -135,3 +135,28 @@ pub fn preview_and_apply(command: Str) -> CommandResult {
   expect after == expected
   preview
 }
+
+// Closes roof-17's November at 1,200 Wh, before the usual waiting period is over.
+pub fn close_november_early() {
+  deliver("noon.csv", ["roof-17,2026-11-30T12:00:00+09:00,1,1200"])
+  stdout = """
+    roof-17 2026-11: closed, past its waiting period (1 of 1,440 half hours)
+      monthly file  2026-11/roof-17.csv
+      kept          1 row, 1,200 Wh
+      repeated      0 rows, 0 Wh
+      superseded    0 rows, 0 Wh
+      replaces      noon.csv
+    Closed 1 month, removed 1 original and left 0.
+
+    """
+
+  expect run_command("in out --today 2026-12-01 --wait-days 0 --apply") == CommandResult { stdout }
+}
+
+// November is closed, so the ledger has the only copy of a row when the next run replaces it.
+pub fn close_november_and_deliver_more() {
+  deliver("early.csv", ["a,2026-11-01T12:00:00+09:00,1,7"])
+  expect run_command("{on_january_7} --apply").exit_code == 0
+  deliver("late.csv", ["a,2026-11-02T12:00:00+09:00,1,8"])
+  deliver("next.csv", ["a,2026-11-02T12:00:00+09:00,2,9", "a,2026-12-01T12:00:00+09:00,1,1"])
+}

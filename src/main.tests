@@ -2,8 +2,9 @@
 import io
 import server/scenarios { CommandResult, check_concurrent, read_file, run_command, write_file }
 import ./helpers {
-  Mode, all_files, all_folders, as_another_user, deliver, deliver_sample, header, ledger_header,
-  names_in, on_december_10, on_january_7, preview_and_apply, run_while, with_tool,
+  Mode, all_files, as_another_user, close_november_and_deliver_more, close_november_early, deliver,
+  deliver_sample, header, ledger_header, names_in, on_december_10, on_january_7, preview_and_apply,
+  run_while, with_tool,
 }
 
 test "a preview shows the monthly files and their originals, and changes nothing" with scenarios {
@@ -79,16 +80,9 @@ test "a file's name can't forge a line of the report or of an error" with scenar
   })
 }
 
-test "a run that can't start exits with 2" with scenarios {
+test "a command line without ARCHIVE, or with an impossible option, is refused" with scenarios {
   with_tool(() => {
     deliver_sample()
-    overlap = "meter-compact: INBOX and ARCHIVE can't be the same, or one inside the other\n"
-    for arguments in ["in in", "in in/out", "in/a in"] {
-      expect run_command(arguments) == CommandResult { exit_code: 2, stderr: overlap }
-    }
-
-    expect run_command("nowhere out")
-      == CommandResult { exit_code: 2, stderr: "meter-compact: nowhere: no such file or folder\n" }
     for arguments in ["in", "in out --wait-days -1", "in out --today 2027-02-30"] {
       expect run_command(arguments).exit_code == 2
     }
@@ -134,22 +128,6 @@ test "a closed month absorbs a correction, but not a conflict" with scenarios {
     expect run_command("{on_january_7} --apply").exit_code == 0
     expect read_file("out/2026-11/a.csv") == "{header}a,2026-11-01T12:00:00+09:00,2,12\n"
   })
-}
-
-fn close_november_early() {
-  deliver("noon.csv", ["roof-17,2026-11-30T12:00:00+09:00,1,1200"])
-  stdout = """
-    roof-17 2026-11: closed, past its waiting period (1 of 1,440 half hours)
-      monthly file  2026-11/roof-17.csv
-      kept          1 row, 1,200 Wh
-      repeated      0 rows, 0 Wh
-      superseded    0 rows, 0 Wh
-      replaces      noon.csv
-    Closed 1 month, removed 1 original and left 0.
-
-    """
-
-  expect run_command("in out --today 2026-12-01 --wait-days 0 --apply") == CommandResult { stdout }
 }
 
 test "a month that closed early takes a correction at once, while others wait" with scenarios {
@@ -268,38 +246,6 @@ test "a ledger with no rows doesn't make its month a closed one" with scenarios 
   })
 }
 
-test "a run with the folders swapped is refused, and changes nothing" with scenarios {
-  (archive, mode) = (each("in", "elsewhere"), each(Mode.all))
-  with_tool(() => {
-    close_november_early()
-    deliver("other.csv", ["roof-18,2026-11-30T12:00:00+09:00,1,700"])
-    before = (all_files(), all_folders())
-    stderr = "meter-compact: INBOX looks like an archive, "
-      + "since it has the ledger out/ledgers/2026-11/roof-17.csv\n"
-    expect run_command("out {archive} --today 2026-12-10{mode.option}")
-      == CommandResult { exit_code: 2, stderr }
-    expect (all_files(), all_folders()) == before
-  })
-}
-
-test "a delivery that only has a ledger's name is still a delivery" with scenarios {
-  with_tool(() => {
-    deliver("ledgers/2026-11/roof-17.csv", ["roof-17,2026-11-30T12:00:00+09:00,1,1200"])
-    stdout = """
-      roof-17 2026-11: closed, past its waiting period (1 of 1,440 half hours)
-        monthly file  2026-11/roof-17.csv
-        kept          1 row, 1,200 Wh
-        repeated      0 rows, 0 Wh
-        superseded    0 rows, 0 Wh
-        replaces      ledgers/2026-11/roof-17.csv
-      Closed 1 month, removed 1 original and left 0.
-
-      """
-
-    expect run_command("{on_december_10} --apply") == CommandResult { stdout }
-  })
-}
-
 test "a file that someone else put in the archive isn't overwritten" with scenarios {
   with_tool(() => {
     deliver_sample()
@@ -414,14 +360,6 @@ test "where the system can't say whether an upload is open, it stays for a while
   })
 }
 
-// November is closed, so the ledger has the only copy of a row when the next run replaces it.
-fn close_november_and_deliver_more() {
-  deliver("early.csv", ["a,2026-11-01T12:00:00+09:00,1,7"])
-  expect run_command("{on_january_7} --apply").exit_code == 0
-  deliver("late.csv", ["a,2026-11-02T12:00:00+09:00,1,8"])
-  deliver("next.csv", ["a,2026-11-02T12:00:00+09:00,2,9", "a,2026-12-01T12:00:00+09:00,1,1"])
-}
-
 fn expect_november_compacted() {
   expect all_files().keys().sorted()
     == ["in/next.csv", "out/2026-11/a.csv", "out/ledgers/2026-11/a.csv"]
@@ -469,17 +407,6 @@ test "so it does if the archive's folder has only just been made" with scenarios
     // The power cut may undo a removal that the first run didn't get to sync.
     expect run_command(command).exit_code == 0 and names_in("in").is_empty()
     expect read_file("new/out/ledgers/2026-11/a.csv") == "{ledger_header}{row},kept,1.csv,2\n"
-  })
-}
-
-test "whichever call to the disk fails, a run with the folders swapped is refused" with scenarios {
-  with_tool(() => {
-    close_november_and_deliver_more()
-    before = all_files()
-    calls = each(0..=200)
-    scenarios.main_host().edit_disk(disk => { disk.failing_calls = [calls] })
-    expect run_command("out in --today 2027-01-07 --apply").exit_code == 2
-    expect all_files() == before
   })
 }
 

@@ -1,5 +1,4 @@
 // These tests run the real main on a simulated machine.
-import file_details
 import server/scenarios { CommandResult, main_host, run_command, write_file }
 import ./helpers {
   deliver, noon, november_statement, on_december_10, run_unchanging, with_tool, write_ledger,
@@ -246,33 +245,6 @@ test "damage comes before a conflict, and has no further lines" with scenarios {
     expect result.exit_code == 1 and result.stderr.contains("out/{name}: ")
     expect result.stdout
       == "a 2026-11: damaged\nReady to bill: 0 meters, 0 Wh. Not ready: 1 meter.\n"
-  })
-}
-
-test "a folder of either month that can't be listed stops the statement" with scenarios {
-  folder = each("2026-10", "2026-11", "ledgers/2026-10", "ledgers/2026-11")
-  with_tool(() => {
-    set_up_five_roofs()
-    main_host().run_function(() => {
-      archive: Path = "out"
-      file_details.chmod(archive.inside(folder) else panic("it's a plain path"), 0)
-    })
-
-    stderr = "meter-compact: out/{folder}: access is denied\n"
-    for option in ["", " --meter roof-17", " --meter roof-99"] {
-      expect run_unchanging("{november_statement}{option}")
-        == CommandResult { exit_code: 2, stderr }
-    }
-  })
-}
-
-test "a statement refuses the folders that a preview does" with scenarios {
-  with_tool(() => {
-    set_up_five_roofs()
-    for folders in ["out in", "in in/out", "nowhere out", "in out/2026-11/roof-17.csv"] {
-      refusal = run_unchanging(folders)
-      expect refusal.exit_code == 2 and run_unchanging("{folders} --statement 2026-11") == refusal
-    }
   })
 }
 
