@@ -137,7 +137,7 @@ test "a ledger is known by its first line, whatever became of the rest" {
   expect find_ledger(archive_with(none, none)) == "ledgers/2026-11/a.csv"
 }
 
-test "a file with another first line isn't a ledger" {
+test "a file whose first line isn't a ledger's header isn't a ledger" {
   text = each(
     "",
     monthly_text,
@@ -148,7 +148,7 @@ test "a file with another first line isn't a ledger" {
   expect find_ledger(archive_with(text, none)) is none
 }
 
-test "nor is one with another name" {
+test "a file that isn't named ledgers/YYYY-MM/METER.csv isn't a ledger" {
   name = each(
     "ledgers",
     "ledgers/a.csv",
@@ -166,7 +166,7 @@ test "nor is one with another name" {
   expect find_ledger(archive_with(none, none)) is none
 }
 
-test "nor is a link" {
+test "a link isn't taken for a ledger or its folder" {
   Fs.write_file("other/2026-11/a.csv", ledger_text)
   folder = archive_with(none, none)
   if each(true, false) {
@@ -236,7 +236,7 @@ test "a monthly file can be billed from if it has the kept readings, however the
   expect billing_complaint(archive_with(each(longer_ledger, unsorted), monthly)) == "accepted"
 }
 
-test "but not if it's behind its ledger, repeats a reading or is out of order" {
+test "a monthly file that's behind its ledger, repeats a reading or is out of order isn't billed" {
   monthly = each(
     monthly_text,
     "{monthly_text.replace("2,6", "1,5")}{later_row}\n",
@@ -248,7 +248,7 @@ test "but not if it's behind its ledger, repeats a reading or is out of order" {
     == "{monthly_path}: it doesn't have just the kept readings, in order"
 }
 
-test "nor if it's missing, even when its ledger has no rows" {
+test "a missing monthly file can't be billed from, even when its ledger has no rows" {
   expect billing_complaint(archive_with(none, none)) == "accepted"
   expect billing_complaint(archive_with(each(ledger_text, ledger_header), none))
     == "{monthly_path}: it's missing, though the month has a ledger"

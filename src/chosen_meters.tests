@@ -209,7 +209,8 @@ test "an original that has another meter's rows stays, until one run closes both
   })
 }
 
-test "that's the reason given, even if its own meter's month keeps it too" with scenarios {
+test "a shared original is said to stay for another meter, even if a month keeps it too"
+    with scenarios {
   with_tool(() => {
     deliver("both.csv", ["a,{noon},1,100", "a,2026-12-01T12:00:00+09:00,1,90", "b,{noon},1,200"])
     deliver("night.csv", ["a,2026-11-30T23:30:00+09:00,1,5", "a,2026-12-01T00:00:00+09:00,1,0"])

@@ -37,7 +37,8 @@ fn make_new_archive() {
   })
 }
 
-test "so it does if the archive's folder has only just been made" with scenarios {
+test "after a crash, the next run finishes the work in an archive that was only just made"
+    with scenarios {
   with_tool(() => {
     row = "a,2026-11-01T12:00:00+09:00,1,7"
     deliver("1.csv", [row])

@@ -151,7 +151,7 @@ test "any history of deliveries and runs matches a simple model" (steps: List<St
   check_history([], steps + [:choose(:no_option), :apply(:january_8, :usual)])
 }
 
-test "so does a history in which leftovers take all the room in a name" with scenarios {
+test "a history in which leftovers take all the room in a name matches the model" with scenarios {
   value = Value { roof: :east, start: :noon, revision: 1, wh: 1 }
   (file, times) = each((File.a, 28), (File.long, 2))
   var steps = List<Step>()
@@ -159,7 +159,7 @@ test "so does a history in which leftovers take all the room in a name" with sce
   check_history([], steps + [:apply(:january_8, :usual), :apply(:january_8, :usual)])
 }
 
-test "so does a history with a file of each age, for either user" with scenarios {
+test "a history with a file of each age matches the model, for either user" with scenarios {
   value = Value { roof: :east, start: :noon, revision: 1, wh: 1 }
   var steps: List<Step> = [:deliver(:long, value), :touch(:long, each(Age.all))]
   if each(false, true) { steps.extend([:set_aside(:long), :deliver(:long, value)]) }
@@ -167,7 +167,8 @@ test "so does a history with a file of each age, for either user" with scenarios
   check_history([], steps + [:apply(:january_8, :usual), :wait_an_hour, :apply(:january_8, :usual)])
 }
 
-test "so does a history in which a closed month is corrected, on each day" with scenarios {
+test "a history in which a closed month is corrected matches the model, on each day"
+    with scenarios {
   value = Value { roof: :east, start: :noon, revision: 1, wh: 1 }
   check_history(
     [],
@@ -184,7 +185,7 @@ test "so does a history in which a closed month is corrected, on each day" with 
   )
 }
 
-test "so does a statement of a closed month, whatever has arrived since" (
+test "a statement of a closed month matches the model, whatever has arrived since" (
   closed: (Value, Value),
   late: (Value, Value),
   month: Month,
@@ -204,7 +205,7 @@ test "so does a statement of a closed month, whatever has arrived since" (
   )
 }
 
-test "so does a history that deals with one roof at a time, and then with all" (
+test "a history that deals with one roof at a time, and then with all, matches the model" (
   closed: (Value, Value),
   late: (Value, Value, Value),
   file: File,
@@ -240,7 +241,7 @@ const last_half_hour = Value { roof: :east, start: :last, revision: 1, wh: 1 }
 // A step takes far longer with a whole month of rows.
 type FewSteps = List<Step> where it.size <= 4
 
-test "so does a history in which a month becomes complete" (
+test "a history in which a month becomes complete matches the model" (
   earlier: FewSteps,
   day: Day,
   wait: Wait,

@@ -79,7 +79,7 @@ test "an original is cleared only if it still has just the rows that were accoun
   expect folder.list_names().is_empty()
 }
 
-test "nor if it has grown too large to read" {
+test "an original that has grown too large to read isn't cleared" {
   folder = inbox_with([("1.csv", one_row)])
   original = scan(folder, :all).originals[0]
   folder.open_to_write("1.csv").resize(250_000_001)

@@ -95,7 +95,7 @@ test "wherever and whenever a delivery moves, its rows count once or there's an 
   })
 }
 
-test "and a bad one is reported, even if its roof's clock is ahead" with scenarios {
+test "a bad delivery that's moved is reported, even if its roof's clock is ahead" with scenarios {
   (name, from, to) = each_move()
   lead = each(0s, 1m)
   with_tool(() => {
@@ -111,7 +111,7 @@ test "and a bad one is reported, even if its roof's clock is ahead" with scenari
   })
 }
 
-test "so is a link that's moved" with scenarios {
+test "a link that's moved during a run is reported" with scenarios {
   to = each("a", "z", "east/a", "west/z")
   with_tool(() => {
     set_up()
@@ -141,7 +141,7 @@ test "a new arrival is no error, and counts in that run or the next" with scenar
   })
 }
 
-test "nor is an upload that isn't whole yet, once the inbox has been read" with scenarios {
+test "an unfinished upload that arrives once the inbox has been read is no error" with scenarios {
   text = each(Text(""), header, "{header}r,{noon},2,7")
   with_tool(() => {
     set_up()

@@ -39,7 +39,7 @@ test "an original that a crash left set aside is cleared under its old name" wit
   })
 }
 
-test "one that has to stay set aside doesn't keep a newer one of its name" with scenarios {
+test "an original that has to stay set aside doesn't keep a newer one of its name" with scenarios {
   is_interrupted = each(false, true)
   with_tool(() => {
     deliver("1.csv.clearing", ["a,2026-12-01T12:00:00+09:00,1,10"])

@@ -67,7 +67,7 @@ test "a repeat, a stale row and a higher revision with the same watt-hours chang
   expect correction_of([row_at("x", 0, 2, 10)], [delivered]) is none
 }
 
-test "nor does a correction that's taken back before it's merged" {
+test "a correction that's taken back before it's merged changes nothing" {
   delivered = [row_at("a", 0, 2, 99), row_at("b", 0, 3, 10)]
   expect correction_of([row_at("x", 0, 1, 10)], delivered) is none
 }

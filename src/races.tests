@@ -27,7 +27,8 @@ test "a correction that arrives under the same name during a run isn't lost" wit
   })
 }
 
-test "nor is another meter's row that's added to a chosen meter's original" with scenarios {
+test "another meter's row that's added to a chosen meter's original during a run isn't lost"
+    with scenarios {
   with_tool(() => {
     (ours, theirs) = ("a,2026-11-01T12:00:00+09:00,1,7", "b,2026-11-01T12:00:00+09:00,1,8")
     deliver("1.csv", [ours])
@@ -40,7 +41,8 @@ test "nor is another meter's row that's added to a chosen meter's original" with
   })
 }
 
-test "nor is an upload that starts over during a run, where the system can't say" with scenarios {
+test "an upload that starts over during a run stays, where the system can't say if it's open"
+    with scenarios {
   with_tool(() => {
     row = "a,2026-11-01T12:00:00+09:00,1,7"
     deliver("1.csv", [row])

@@ -225,7 +225,8 @@ test "a bad delivery is reported, and holds no meter back" with scenarios {
   })
 }
 
-test "what's wrong with another month, or with an original's name, doesn't matter" with scenarios {
+test "a statement ignores what's wrong with another month, or with an original's name"
+    with scenarios {
   with_tool(() => {
     write_month("2026-11/a", [noon_row])
     write_file("out/ledgers/2026-10/a.csv", "garbage")
