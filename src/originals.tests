@@ -1,8 +1,8 @@
 // These tests check which originals the real main removes, on a simulated machine.
 import server/scenarios { CommandResult, read_file, run_command, write_file }
 import ./helpers {
-  as_another_user, deliver, deliver_sample, header, ledger_header, names_in, on_december_10,
-  on_january_7, preview_and_apply, with_tool,
+  as_another_user, deliver, deliver_sample, header, ledger_header, names_in, noon, on_december_10,
+  on_january_7, preview_and_apply, with_tool, write_ledger, write_monthly,
 }
 
 test "a delivery that crosses a month boundary goes when its last month closes" with scenarios {
@@ -94,5 +94,62 @@ test "where the system can't say whether an upload is open, it stays for a while
     expect names_in("in").is_empty()
     expect read_file("out/ledgers/2026-11/a.csv")
       == "{ledger_header}{first},kept,late.csv,2\n{second},kept,late.csv,3\n"
+  })
+}
+
+test "a set-aside original that's already in the ledger goes, with the correction of its name"
+    with scenarios {
+  with_tool(() => {
+    write_monthly("2026-11/a", ["a,{noon},1,100"])
+    write_ledger("2026-11/a", ["a,{noon},1,100,kept,1.csv,2"])
+    deliver("1.csv.clearing", ["a,{noon},1,100"])
+    deliver("1.csv", ["a,{noon},2,110"])
+    stdout = """
+      a 2026-11: closed, past its waiting period (1 of 1,440 half hours)
+        monthly file  2026-11/a.csv
+        kept          1 row, 110 Wh
+        repeated      0 rows, 0 Wh
+        superseded    1 row, 100 Wh
+        correction    from 100 Wh to 110 Wh
+        changes       2026-11-30T12:00:00+09:00 from 100 Wh to 110 Wh
+        replaces      1.csv
+        replaces      1.csv.clearing
+      Closed 1 month, removed 2 originals and left 0.
+
+      """
+
+    expect run_command("{on_december_10} --apply") == CommandResult { stdout }
+    expect names_in("in").is_empty()
+    expect read_file("out/2026-11/a.csv") == "{header}a,{noon},2,110\n"
+    expect read_file("out/ledgers/2026-11/a.csv")
+      == "{ledger_header}a,{noon},1,100,superseded,1.csv,2\na,{noon},2,110,kept,1.csv,2\n"
+  })
+}
+
+test "an original whose name is too long to set aside is reported, and the next still goes"
+    with scenarios {
+  with_tool(() => {
+    name = "{"n".repeat(243)}.csv"
+    (first, second) = ("a,{noon},1,100", "a,2026-11-30T12:30:00+09:00,1,50")
+    deliver(name, [first])
+    deliver("short.csv", [second])
+    stdout = """
+      a 2026-11: closed, past its waiting period (2 of 1,440 half hours)
+        monthly file  2026-11/a.csv
+        kept          2 rows, 150 Wh
+        repeated      0 rows, 0 Wh
+        superseded    0 rows, 0 Wh
+        leaves        {name}, which couldn't be removed
+        replaces      short.csv
+      Closed 1 month, removed 1 original and left 1.
+
+      """
+
+    stderr = "meter-compact: in/{name} can't be removed: its name is too long to add .clearing to\n"
+    expect run_command("{on_december_10} --apply") == CommandResult { exit_code: 1, stdout, stderr }
+    expect names_in("in") == [name]
+    expect read_file("out/2026-11/a.csv") == "{header}{first}\n{second}\n"
+    expect read_file("out/ledgers/2026-11/a.csv")
+      == "{ledger_header}{first},kept,{name},2\n{second},kept,short.csv,2\n"
   })
 }
