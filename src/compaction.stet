@@ -2,6 +2,7 @@
 import io
 import ./archive
 import ./calendar { Readiness, Schedule }
+import ./clearing
 import ./correction { Correction }
 import ./inbox { Original }
 import ./plan { Plan, plan_month }
@@ -79,7 +80,7 @@ fn settle_months(
 fn Outcome.clear_originals(
   edit self,
   deliveries: io.Folder,
-  clear: fn(Original) -> inbox.Clearance fails io.Error | inbox.NameTooLong,
+  clear: fn(Original) -> clearing.Clearance fails io.Error | clearing.NameTooLong,
 ) {
   for original in @originals {
     if not @closed_all_of(original) { continue }
@@ -94,7 +95,7 @@ fn Outcome.clear_originals(
       }
     } catch failure {
       match failure {
-        inbox.NameTooLong(e) => e.text()
+        clearing.NameTooLong(e) => e.text()
         io.Error(e) => e.unquoted()
       }
     }
@@ -115,7 +116,7 @@ pub fn preview(
     summarize(plan_month(key, recorded, delivered, schedule))
   })
 
-  outcome.clear_originals(deliveries, original => inbox.foresee(deliveries, original))
+  outcome.clear_originals(deliveries, original => clearing.foresee(deliveries, original))
   outcome
 }
 
@@ -135,8 +136,8 @@ pub fn apply(
     summarize(plan)
   })
 
-  outcome.clear_originals(deliveries, original => inbox.clear(deliveries, original, accounted))
-  inbox.sync_folders_of(deliveries, outcome.originals) catch e {
+  outcome.clear_originals(deliveries, original => clearing.clear(deliveries, original, accounted))
+  clearing.sync_folders_of(deliveries, outcome.originals) catch e {
     outcome.problems.push("removed originals may come back after a power cut: {e.unquoted()}")
   }
 

@@ -7,6 +7,7 @@ import printf
 import time
 import ./archive
 import ./calendar { Schedule }
+import ./clearing
 import ./compaction { Outcome }
 import ./inbox
 import ./plan
@@ -23,9 +24,9 @@ claim never uses files except [
   io.Folder.sync_all,
   io.sync_parent,
   archive.save,
-  inbox.move_aside,
-  inbox.put_back,
-  inbox.remove_if_accounted,
+  clearing.move_aside,
+  clearing.put_back,
+  clearing.remove_if_accounted,
 ]
 
 claim never uses archive.save except [archive.save_and_reread]
@@ -40,7 +41,7 @@ claim before io.Folder.remove(_, name, _) {
 
 // An original is removed only once its upload is seen to be over. Either the system says that it
 // isn't open, or it can't say, and the file's last change is at least 30 minutes from the clock.
-claim before io.Folder.remove(folder, name, _) inside inbox.remove_if_accounted, archive.save {
+claim before io.Folder.remove(folder, name, _) inside clearing.remove_if_accounted, archive.save {
   name.ends_with(".draft")
     or (last io.Folder.is_open_for_writing(source, asked) returned is_open
       and source.name == folder.name
