@@ -59,7 +59,7 @@ fn settle_months(
   settle: fn(MeterMonth, [Row]) -> Month fails io.Error | archive.Damaged,
 ) -> Outcome {
   inbox.Contents { originals, rows, problems, other_files } = inbox.scan(deliveries, chosen)
-  var outcome = Outcome { months: Map(), originals, problems, other_files }
+  var outcome = Outcome { months: Map(), originals, problems: problems.keys(), other_files }
   for key in rows.keys().sorted() {
     outcome.months[key] = settle(key, rows[key]) catch failure {
       reason = match failure {

@@ -11,10 +11,11 @@ const max_delivery_bytes = 250_000_000
 // A delivery as it was found, and the chosen meters' months that its rows belong to.
 pub data Original { name: Text, modified: Moment, months: List<MeterMonth>, has_other_meter: Bool }
 
+// `problems` is a set, since both of a scan's looks may meet the same one.
 pub data Contents {
   originals: List<Original> = [],
   rows: Map<MeterMonth, List<Row>> = Map(),
-  problems: List<Text> = [],  // a message for each link, and what couldn't be read
+  problems: Set<Text> = Set(),  // a message for each link, and what couldn't be read
   other_files: Int = 0,
 }
 
@@ -99,15 +100,18 @@ fn Contents.list_deliveries(edit self, folder: io.Folder) -> List<io.Entry> {
     (old @problems).is_empty() and met_no_visible_link()
   }
 
-  var entries = folder.walk(
-    enter: name => not is_hidden(name),
-    on_failure: (_, e) => @problems.push(e.unquoted()),
-  )
+  var entries = folder.walk(enter: name => not is_hidden(name), on_failure: (_, e) => {
+    invariant @problems.size >= (old @problems).size
 
+    @problems.add(e.unquoted())
+  })
+
+  // Each listing counts the other files afresh, or they'd count twice. The problems are kept, since
+  // a later look doesn't read a bad delivery again, and may miss a link that's being moved.
   @other_files = 0
   for entry in entries {
     if entry.stat.kind is :link and not is_hidden(entry.name) {
-      @problems.push("{folder.name_of(entry.name)}: it's a link, which isn't followed")
+      @problems.add("{folder.name_of(entry.name)}: it's a link, which isn't followed")
     } else if entry.stat.kind is not :folder and not is_delivery(entry) {
       @other_files += 1
     }
@@ -121,6 +125,37 @@ fn Contents.list_deliveries(edit self, folder: io.Folder) -> List<io.Entry> {
 data FileId { device: Int, inode: Int }
 
 fn id_of(stat: io.Stat) -> FileId { FileId { device: stat.device, inode: stat.inode } }
+
+// An original whose name one of these files has taken can't be cleared, though its rows count.
+fn Contents.forget_replaced_originals(edit self, unopened: [io.Entry]) {
+  names = Set.of(unopened.map(entry => entry.name[..]))
+  @originals.retain(original => not names.has(original.name))
+}
+
+// Reads a listed delivery, and adds its file to `opened`. Returns no rows if a file that was opened
+// earlier has been moved over it since the listing, or that file's rows would count twice.
+fn read_delivery(folder: io.Folder, entry: io.Entry, edit opened: Set<FileId>) -> List<Row> {
+  file = folder.open(entry.name)
+  id = id_of(file.stat())
+
+  // `opened.has(id)` alone is also true of a hard link, and each of a file's names is a delivery.
+  was_replaced = id != id_of(entry.stat)
+  if was_replaced and opened.has(id) { return [] }
+  opened.add(id)
+  read_rows(file, entry.name)
+}
+
+// Words the failure of a delivery's read, which is passed as `() => fail failure`.
+fn failure_text(path: Str, raise: fn() -> Text fails readings.Malformed | io.Error) -> Text {
+  raise() catch failure {
+    match failure {
+      readings.Malformed(e) => "{path}: {e}"
+      io.Error(e) if e.reason is :too_large =>
+        "{path}: a delivery can't have more than {max_delivery_bytes.with_commas()} bytes"
+      io.Error(e) => e.unquoted()
+    }
+  }
+}
 
 fn was_written_since(file: io.Entry, start: Moment) -> Bool {
   start < file.stat.modified.moment() <= Clock.now()
@@ -150,46 +185,22 @@ pub fn scan(folder: io.Folder, chosen: Choice) -> Contents {
 
   started = Clock.now()
   var contents = Contents {}, opened = Set<FileId>()
-  for is_second_look in [false, true] {
-    invariant if contents.problems.is_empty() { met_no_visible_link() }
-
-    var entries = contents.list_deliveries(folder)
-    if is_second_look {
-      entries.retain(entry => not opened.has(id_of(entry.stat)))
-
-      // An original whose name another file has taken can't be cleared, though its rows count.
-      names = Set.of(entries.map(entry => entry.name[..]))
-      contents.originals.retain(original => not names.has(original.name))
-    }
-
-    for entry in entries {
-      invariant if contents.problems.is_empty() { met_no_visible_link() }
-
-      rows = {
-        file = folder.open(entry.name)
-        id = id_of(file.stat())
-
-        // A file that has been read may have been moved over the one that was listed.
-        if id != id_of(entry.stat) and opened.has(id) { continue }
-        opened.add(id)
-        read_rows(file, entry.name)
-      } catch failure {
-        contents.problems.push(match failure {
-          // An upload that began during the run may not be whole yet, and is left for the next.
-          readings.Malformed(_) if is_second_look and was_written_since(entry, started) => continue
-          readings.Malformed(e) => "{folder.name_of(entry.name)}: {e}"
-          io.Error(e) if e.reason is :too_large => "{folder.name_of(entry.name)}: "
-            + "a delivery can't have more than {max_delivery_bytes.with_commas()} bytes"
-          io.Error(e) => e.unquoted()
-        })
-
-        continue
-      }
-
-      contents.add(entry, rows, chosen)
+  for entry in contents.list_deliveries(folder) {
+    contents.add(entry, read_delivery(folder, entry, edit opened), chosen) catch failure {
+      contents.problems.add(failure_text(folder.name_of(entry.name), () => fail failure))
     }
   }
 
-  contents.problems = Set.of(contents.problems).keys()  // Both looks may have met the same one.
+  var unopened = contents.list_deliveries(folder)
+  unopened.retain(entry => not opened.has(id_of(entry.stat)))
+  contents.forget_replaced_originals(unopened)
+  for entry in unopened {
+    contents.add(entry, read_delivery(folder, entry, edit opened), chosen) catch failure {
+      // An upload that began during the run may not be whole yet, and is left for the next.
+      if failure is readings.Malformed(_) and was_written_since(entry, started) { continue }
+      contents.problems.add(failure_text(folder.name_of(entry.name), () => fail failure))
+    }
+  }
+
   contents
 }

@@ -30,8 +30,10 @@ test "hidden files, links and other kinds of file aren't deliveries" {
   ])
 
   file_details.make_symlink("4.csv.part", "inbox/5.csv")
-  expect scan(folder, :all)
-    == Contents { problems: ["inbox/5.csv: it's a link, which isn't followed"], other_files: 3 }
+  expect scan(folder, :all) == Contents {
+    problems: Set.of([Text("inbox/5.csv: it's a link, which isn't followed")]),
+    other_files: 3,
+  }
 }
 
 test "each name of a file with hard links is a delivery" {

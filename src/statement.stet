@@ -194,7 +194,7 @@ pub fn prepare(
   }
 
   contents = inbox.scan(deliveries, chosen)
-  var statement = Statement { month, meters: Map(), problems: contents.problems }
+  var statement = Statement { month, meters: Map(), problems: contents.problems.keys() }
   meters = list_meters(contents, monthly_files, chosen, month)
   for at, meter in meters {
     invariant every listed: Meter { statement.meters.has(listed) == meters[..at].has(listed) }
