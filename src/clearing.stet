@@ -119,11 +119,11 @@ pub fn clear(folder: io.Folder, original: Original, accounted: Accounted) -> Cle
   clearance
 }
 
-// Makes the removals durable, which is far quicker for all of them at once.
-pub fn sync_folders_of(folder: io.Folder, originals: [Original]) {
+// Makes the removals of these originals durable, which is far quicker for all of them at once.
+pub fn sync_folders_of(folder: io.Folder, names: [Str]) {
   var parents = Set<Text>()
-  for original in originals {
-    parents.add(if original.name.cut_last('/') is (parent, some(_)) { parent } else { "" })
+  for name in names {
+    parents.add(if name.cut_last('/') is (parent, some(_)) { parent } else { "" })
   }
 
   folder.sync_all(parents.keys())

@@ -12,30 +12,20 @@ import ./resolution { Conflict, Totals }
 pub type State = closed(Totals, Correction?) | open | conflicted(List<Conflict>)
 pub data Month { half_hours: Size, readiness: Readiness, state: State }
 
+// What becomes of an original, which is the first of these that applies. Only the last removes it.
+pub type Disposal =
+  | shared_with_other_meter
+  | waiting_for(MeterMonth)  // the first of its months that didn't close
+  | unremovable(reason: Text)
+  | may_be_uploading
+  | replaced
+
 // What a run did, or in a preview would do. A month that failed is among the problems instead.
 pub data Outcome {
-  months: Map<MeterMonth, Month>,
-  originals: List<Original>,
-  uncleared: Set<Text> = Set(),  // originals whose months closed, but which couldn't be removed
-  uploading: Set<Text> = Set(),  // and those that were left since they may still be uploading
+  months: Map<MeterMonth, Month> = Map(),
+  originals: List<(Original, Disposal)> = [],
   problems: List<Text>,
   other_files: Int,
-}
-
-// Returns the first of an original's months that didn't close, and so keeps it in the inbox.
-pub fn Outcome.open_month_of(self, original: Original) -> MeterMonth? {
-  original.months.first_where(key => @months.get(key)?.state is not some(:closed(_, _)))
-}
-
-// Another meter's months don't close in this run, so removing their rows could lose them.
-fn Outcome.closed_all_of(self, original: Original) -> Bool {
-  not original.has_other_meter and @open_month_of(original) is none
-}
-
-pub fn Outcome.replaces(self, original: Original) -> Bool {
-  @closed_all_of(original)
-    and not @uncleared.has(original.name)
-    and not @uploading.has(original.name)
 }
 
 pub fn Outcome.needs_attention(self) -> Bool {
@@ -52,14 +42,15 @@ fn summarize(plan: Plan) -> Month {
   Month { half_hours: plan.half_hours, readiness: plan.readiness, state }
 }
 
-// A month that fails doesn't stop the others.
+// Returns the outcome so far, and the originals that are still to be cleared. A month that fails
+// doesn't stop the others.
 fn settle_months(
   deliveries: io.Folder,
   chosen: Choice,
   settle: fn(MeterMonth, [Row]) -> Month fails io.Error | archive.Damaged,
-) -> Outcome {
+) -> (Outcome, List<Original>) {
   inbox.Contents { originals, rows, problems, other_files } = inbox.scan(deliveries, chosen)
-  var outcome = Outcome { months: Map(), originals, problems: problems.keys(), other_files }
+  var outcome = Outcome { problems: problems.keys(), other_files }
   for key in rows.keys().sorted() {
     outcome.months[key] = settle(key, rows[key]) catch failure {
       reason = match failure {
@@ -72,36 +63,50 @@ fn settle_months(
     }
   }
 
-  outcome
+  (outcome, originals)
 }
 
-// Calls `clear` for each original whose months have all closed. One that has to stay doesn't stop
-// the others.
+// Calls `clear` only if all of the original's months have closed.
+fn Outcome.dispose_of(
+  self,
+  original: Original,
+  clear: fn(Original) -> clearing.Clearance fails io.Error | clearing.NameTooLong,
+) -> Disposal {
+  // Another meter's months don't close in this run, so removing their rows could lose them.
+  if original.has_other_meter { return :shared_with_other_meter }
+  open_month =
+    original.months.first_where(key => @months.get(key)?.state is not some(:closed(_, _)))
+  if open_month is some(key) { return :waiting_for(key) }
+
+  clearance = clear(original) catch failure {
+    return :unremovable(match failure {
+      clearing.NameTooLong(e) => e.text()
+      io.Error(e) => e.unquoted()
+    })
+  }
+
+  match clearance {
+    :removed => :replaced
+    :may_be_uploading => :may_be_uploading
+    :changed => :unremovable("it has changed since it was read, or is still being written")
+  }
+}
+
+// An original that has to stay doesn't stop the others.
 fn Outcome.clear_originals(
   edit self,
   deliveries: io.Folder,
+  take originals: List<Original>,
   clear: fn(Original) -> clearing.Clearance fails io.Error | clearing.NameTooLong,
 ) {
-  for original in @originals {
-    if not @closed_all_of(original) { continue }
-    reason = {
-      match clear(original) {
-        :removed => continue
-        :may_be_uploading => {
-          @uploading.add(original.name)
-          continue
-        }
-        :changed => Text("it has changed since it was read, or is still being written")
-      }
-    } catch failure {
-      match failure {
-        clearing.NameTooLong(e) => e.text()
-        io.Error(e) => e.unquoted()
-      }
+  @originals.reserve(originals.size)
+  for original in take originals {
+    disposal = @dispose_of(original, clear)
+    if disposal is :unremovable(reason) {
+      @problems.push("{deliveries.name_of(original.name)} can't be removed: {reason}")
     }
 
-    @uncleared.add(original.name)
-    @problems.push("{deliveries.name_of(original.name)} can't be removed: {reason}")
+    @originals.push((original, disposal))
   }
 }
 
@@ -111,12 +116,12 @@ pub fn preview(
   chosen: Choice,
   schedule: Schedule,
 ) -> Outcome {
-  var outcome = settle_months(deliveries, chosen, (key, delivered) => {
+  var (outcome, originals) = settle_months(deliveries, chosen, (key, delivered) => {
     recorded = archive.read_month(monthly_files, key).entries
     summarize(plan_month(key, recorded, delivered, schedule))
   })
 
-  outcome.clear_originals(deliveries, original => clearing.foresee(deliveries, original))
+  outcome.clear_originals(deliveries, originals, original => clearing.foresee(deliveries, original))
   outcome
 }
 
@@ -127,7 +132,7 @@ pub fn apply(
   schedule: Schedule,
 ) -> Outcome {
   var accounted = archive.Accounted.new()
-  var outcome = settle_months(deliveries, chosen, (key, delivered) => {
+  var (outcome, originals) = settle_months(deliveries, chosen, (key, delivered) => {
     plan = plan_month(key, archive.read_month(monthly_files, key).entries, delivered, schedule)
     if plan.decision is :close(entries, _) {
       accounted.store(monthly_files, key, entries, delivered)
@@ -136,8 +141,13 @@ pub fn apply(
     summarize(plan)
   })
 
-  outcome.clear_originals(deliveries, original => clearing.clear(deliveries, original, accounted))
-  clearing.sync_folders_of(deliveries, outcome.originals) catch e {
+  outcome.clear_originals(
+    deliveries,
+    originals,
+    original => clearing.clear(deliveries, original, accounted),
+  )
+  names = outcome.originals.map(((original, _)) => original.name[..])
+  clearing.sync_folders_of(deliveries, names) catch e {
     outcome.problems.push("removed originals may come back after a power cut: {e.unquoted()}")
   }
 

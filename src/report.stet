@@ -3,10 +3,9 @@ import io
 import printf
 import ./archive
 import ./calendar { Readiness }
-import ./compaction { Month, Outcome }
+import ./compaction { Disposal, Month, Outcome }
 import ./correction { Change, Correction }
 import ./coverage { Gap }
-import ./inbox { Original }
 import ./readings { MeterMonth, Row }
 import ./resolution { Conflict, Tally }
 import ./statement { Review, Statement }
@@ -76,17 +75,13 @@ fn correction_texts(correction: Correction, is_brief: Bool) -> List<Text> {
   texts
 }
 
-fn original_text(outcome: Outcome, original: Original) -> Text {
-  if original.has_other_meter {
-    "leaves        {original.name}, which also has another meter's rows"
-  } else if outcome.open_month_of(original) is some(key) {
-    "leaves        {original.name}, until {key.meter} {key.month} closes"
-  } else if outcome.uncleared.has(original.name) {
-    "leaves        {original.name}, which couldn't be removed"
-  } else if outcome.uploading.has(original.name) {
-    "leaves        {original.name}, which may still be uploading"
-  } else {
-    "replaces      {original.name}"
+fn original_text(name: Str, disposal: Disposal) -> Text {
+  match disposal {
+    :shared_with_other_meter => "leaves        {name}, which also has another meter's rows"
+    :waiting_for(key) => "leaves        {name}, until {key.meter} {key.month} closes"
+    :unremovable(_) => "leaves        {name}, which couldn't be removed"
+    :may_be_uploading => "leaves        {name}, which may still be uploading"
+    :replaced => "replaces      {name}"
   }
 }
 
@@ -103,12 +98,11 @@ fn details(key: MeterMonth, month: Month, style: Style) -> List<Text> {
   }
 }
 
-// Returns each month's lines about its originals. Making one may look at all of its original's
-// months, so that's done only once.
+// Returns each month's lines about its originals.
 fn original_texts(outcome: Outcome) -> Map<MeterMonth, List<Text>> {
   var texts = Map<MeterMonth, List<Text>>()
-  for original in outcome.originals {
-    text = original_text(outcome, original)
+  for (original, disposal) in outcome.originals {
+    text = original_text(original.name, disposal)
     for key in original.months { texts.get_or_insert(key, []).push(text) }
   }
 
@@ -117,7 +111,7 @@ fn original_texts(outcome: Outcome) -> Map<MeterMonth, List<Text>> {
 
 fn summary(outcome: Outcome, style: Style) -> List<Text> {
   closed = outcome.months.count((_, month) => month.state is :closed(_, _))
-  replaced = outcome.originals.count(original => outcome.replaces(original))
+  replaced = outcome.originals.count(((_, disposal)) => disposal is :replaced)
   staying = (outcome.originals.size - replaced).with_commas()
   var lines = List<Text>()
   if outcome.other_files > 0 {
