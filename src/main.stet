@@ -135,44 +135,47 @@ fn lock(folder: io.Folder, shared: Bool) -> io.Lock {
   folder.lock(0s, shared) catch io.Error { reason: :busy, .. } { fail Refusal.busy }
 }
 
-// An archive's monthly files would pass for deliveries, and be removed.
-fn refuse_archive(deliveries: io.Folder) {
+// Opens and locks the inbox and the archive, and calls `work` with them. The caller says how to
+// open a folder, so that a preview or a statement can't even reach the code that opens one to edit.
+//
+// The order of the refusals matters, since only the first is reported. The inbox is locked before
+// it's searched, so that a folder which another run is changing is reported as busy. Swapped
+// folders come before a missing ARCHIVE, whose message would have the operator make a new one.
+fn with_folders<T: Owned>(
+  inbox_path: Path,
+  archive_path: Path,
+  open: fn(Path) -> io.Folder fails io.Error,
+  shared: Bool,
+  work: fn(io.Folder, io.Folder) -> T fails io.Error,
+) -> T {
+  deliveries = open(inbox_path)
+  _inbox_lock = lock(deliveries, shared)
+
+  // An archive's monthly files would pass for deliveries, and be removed.
   if archive.find_ledger(deliveries) is some(name) {
     fail Refusal.inbox_is_archive(deliveries.name_of(name))
   }
-}
 
-// A mistyped path mustn't pass for a new archive, which would take corrections from the real one.
-fn refuse_missing(archive_path: Path) {
+  // A mistyped path mustn't pass for a new archive, which would take corrections from the real one.
   if io.stat(archive_path) is none { fail Refusal.missing_archive }
-}
 
-// Calls `look` with the inbox and the archive.
-fn read_folders(
-  inbox_path: Path,
-  archive_path: Path,
-  look: fn(io.Folder, io.Folder) -> Findings fails io.Error,
-) -> Findings {
-  deliveries = io.Folder.open_to_read(inbox_path)
-  _inbox_lock = lock(deliveries, shared: true)
-  refuse_archive(deliveries)
-  refuse_missing(archive_path)
-  monthly_files = io.Folder.open_to_read(archive_path)
-  _archive_lock = lock(monthly_files, shared: true)
-  look(deliveries, monthly_files)
+  monthly_files = open(archive_path)
+  _archive_lock = lock(monthly_files, shared)
+  work(deliveries, monthly_files)
 }
 
 fn apply(inbox_path: Path, archive_path: Path, chosen: Choice, schedule: Schedule) -> Outcome {
-  deliveries = io.Folder.open_to_edit(inbox_path)
-  _inbox_lock = lock(deliveries, shared: false)
-  refuse_archive(deliveries)
-  refuse_missing(archive_path)
-  monthly_files = io.Folder.open_to_edit(archive_path)
-  _archive_lock = lock(monthly_files, shared: false)
-
-  // A power cut could take away a folder that has only just been made, with all that's saved in it.
-  io.sync_parent(archive_path)
-  compaction.apply(deliveries, monthly_files, chosen, schedule)
+  with_folders(
+    inbox_path,
+    archive_path,
+    open: path => io.Folder.open_to_edit(path),
+    shared: false,
+    work: (deliveries, monthly_files) => {
+      // A power cut could take away a folder that has only just been made, with all that's in it.
+      io.sync_parent(archive_path)
+      compaction.apply(deliveries, monthly_files, chosen, schedule)
+    },
+  )
 }
 
 fn run(options: Options) -> Findings {
@@ -209,14 +212,37 @@ fn run(options: Options) -> Findings {
     return :outcome(apply(inbox_path, archive_path, chosen, schedule))
   }
 
-  read_folders(inbox_path, archive_path, (deliveries, monthly_files) => match options.statement {
-    some(month) => :statement(statement.prepare(deliveries, monthly_files, chosen, month, today))
-    none => :outcome(compaction.preview(deliveries, monthly_files, chosen, schedule))
-  })
+  with_folders(
+    inbox_path,
+    archive_path,
+    open: path => io.Folder.open_to_read(path),
+    shared: true,
+    work: (deliveries, monthly_files) => match options.statement {
+      some(month) => :statement(statement.prepare(deliveries, monthly_files, chosen, month, today))
+      none => :outcome(compaction.preview(deliveries, monthly_files, chosen, schedule))
+    },
+  )
 }
 
 fn complain(message: Str) {
   io.print_error("{program_name}: {printf.replace_control_chars(message)}")
+}
+
+// Prints the problems and then the report, and returns the exit code.
+fn finish(
+  problems: [Text],
+  needs_attention: Bool,
+  write: fn(fn([u8]) fails io.Error) fails io.Error,
+) -> u8 {
+  claim if needs_attention { result == 1 }
+
+  for problem in problems { complain(problem) }
+  io.with_stdout(write) catch e {
+    complain("the report is incomplete: {e.unquoted()}")
+    return 1
+  }
+
+  if needs_attention { 1 } else { 0 }
 }
 
 fn main() -> u8 {
@@ -242,20 +268,14 @@ fn main() -> u8 {
     return 2
   }
 
-  (problems, needs_attention) = match findings {
-    :outcome(outcome) => (outcome.problems, outcome.needs_attention())
-    :statement(found) => (found.problems, found.needs_attention())
-  }
-
-  for problem in problems { complain(problem) }
   style = report.Style { is_preview: not options.apply, is_brief: options.brief }
-  io.with_stdout(add => match findings {
-    :outcome(outcome) => report.write(outcome, style, add)
-    :statement(found) => report.write_statement(found, options.brief, add)
-  }) catch e {
-    complain("the report is incomplete: {e.unquoted()}")
-    return 1
+  match findings {
+    :outcome(outcome) =>
+      finish(outcome.problems, outcome.needs_attention(), add => report.write(outcome, style, add))
+    :statement(found) => finish(
+      found.problems,
+      found.needs_attention(),
+      add => report.write_statement(found, style, add),
+    )
   }
-
-  if needs_attention { 1 } else { 0 }
 }

@@ -10,7 +10,8 @@ import ./readings { MeterMonth, Row }
 import ./resolution { Conflict, Tally }
 import ./statement { Review, Statement }
 
-// With `is_brief`, the originals are only counted, and a correction has only its totals.
+// With `is_brief`, the originals are only counted, a correction has only its totals, and a
+// statement has no gaps.
 pub data Style { is_preview: Bool, is_brief: Bool }
 
 // File names come from the roofs, so they mustn't be able to start a line or steer a terminal.
@@ -64,11 +65,11 @@ fn change_text(change: Change) -> Text {
   "changes       {change.start.text()} from {from} to {wh_text(change.to)}"
 }
 
-fn correction_texts(correction: Correction, is_brief: Bool) -> List<Text> {
+fn correction_texts(correction: Correction, style: Style) -> List<Text> {
   var texts: List<Text> = [
     "correction    from {wh_text(correction.from)} to {wh_text(correction.to)}",
   ]
-  if not is_brief {
+  if not style.is_brief {
     texts.append(correction.changes.map(change => change_text(change)))
   }
 
@@ -92,7 +93,7 @@ fn details(key: MeterMonth, month: Month, style: Style) -> List<Text> {
       "kept          {tally_text(totals.kept)}",
       "repeated      {tally_text(totals.repeated)}",
       "superseded    {tally_text(totals.superseded)}",
-    ] + (correction.map(found => correction_texts(found, style.is_brief)) else [])
+    ] + (correction.map(found => correction_texts(found, style)) else [])
     :open => []
     :conflicted(conflicts) => conflicts.map(conflict => conflict_text(conflict))
   }
@@ -157,18 +158,17 @@ fn gap_text(gap: Gap) -> Text {
   "missing       {gap.first.text()} to {gap.last.text()} ({gap.half_hours.with_noun("half hour")})"
 }
 
-fn review_details(review: Review, is_brief: Bool) -> List<Text> {
+fn review_details(review: Review, style: Style) -> List<Text> {
   texts: List<Text> = match review.state {
     :conflicted(conflicts) => conflicts.map(conflict => conflict_text(conflict))
-    :correction_waiting(correction) => correction_texts(correction, is_brief)
+    :correction_waiting(correction) => correction_texts(correction, style)
     :silent | :not_closed(_) | :ready(_) => []
   }
 
-  if is_brief { texts } else { texts + review.gaps.map(gap => gap_text(gap)) }
+  if style.is_brief { texts } else { texts + review.gaps.map(gap => gap_text(gap)) }
 }
 
-// With `is_brief`, the changes and the gaps are left out.
-pub fn write_statement(statement: Statement, is_brief: Bool, add: fn([u8]) fails io.Error) {
+pub fn write_statement(statement: Statement, style: Style, add: fn([u8]) fails io.Error) {
   for meter, found in statement.meters {
     review = found else {
       add(line("{meter} {statement.month}: damaged"))
@@ -176,7 +176,7 @@ pub fn write_statement(statement: Statement, is_brief: Bool, add: fn([u8]) fails
     }
 
     add(line(review_heading(MeterMonth { month: statement.month, meter }, review)))
-    for text in review_details(review, is_brief) { add(line("  {text}")) }
+    for text in review_details(review, style) { add(line("  {text}")) }
   }
 
   totals = statement.summary()
