@@ -13,7 +13,7 @@ pub Damaged is Shown {
 }
 
 const misread = "it didn't read back as it was written"
-const unreadable = "its replacement wouldn't read back"
+const unfaithful_replacement = "its replacement wouldn't read back"
 
 pub fn monthly_name(key: MeterMonth) -> Text { "{key.month}/{key.meter}.csv" }
 
@@ -284,7 +284,9 @@ fn save_and_reread(folder: io.Folder, key: MeterMonth, entries: [Entry]) -> Set<
   // Reading the new ledger back comes too late to save the rows that only the old one has.
   ledger_text = ledger.encode(entries)
   is_faithful = (ledger.parse(ledger_text) == entries) catch _ { false }
-  if not is_faithful { fail damaged(folder, ledger_name(key), unreadable) }
+  if not is_faithful {
+    fail damaged(folder, ledger_name(key), unfaithful_replacement)
+  }
 
   // The ledger goes first, since `read_month` refuses a monthly file that's ahead of it.
   kept = resolution.kept_readings(entries)

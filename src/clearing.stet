@@ -7,9 +7,8 @@ import ./readings
 // Where the system can't say whether a file is open, an upload is over once it's this long idle.
 const upload_pause = 30m
 
-// What becomes of an original whose months have closed. `changed` includes one that's seen to be
-// open for writing.
-pub type Clearance = removed | may_be_uploading | changed
+// What came of clearing an original.
+pub type Clearance = removed | may_be_uploading | open_for_writing | changed
 
 // A network disk's clock may be ahead of ours.
 fn is_recent(modified: Moment) -> Bool { (Clock.now() - modified).abs() < upload_pause }
@@ -27,7 +26,7 @@ fn remove_if_accounted(folder: io.Folder, name: Str, accounted: Accounted) -> Cl
   claim never uses files except [files.read, io.Folder.remove]
 
   is_open = folder.is_open_for_writing(name)
-  if is_open == true { return :changed }
+  if is_open == true { return :open_for_writing }
   rows = inbox.read_rows(folder.open(name), name) catch failure {
     match failure {
       readings.Malformed(_) => return :changed

@@ -10,7 +10,7 @@ import ./readings { Choice, MeterMonth, Row }
 import ./resolution { Conflict, Totals }
 
 pub type State = closed(Totals, Correction?) | open | conflicted(List<Conflict>)
-pub data Month { half_hours: Size, readiness: Readiness, state: State }
+pub data MonthOutcome { half_hours: Size, readiness: Readiness, state: State }
 
 // What becomes of an original, which is the first of these that applies. Only the last removes it.
 pub type Disposal =
@@ -22,7 +22,7 @@ pub type Disposal =
 
 // What a run did, or in a preview would do. A month that failed is among the problems instead.
 pub data Outcome {
-  months: Map<MeterMonth, Month> = Map(),
+  months: Map<MeterMonth, MonthOutcome> = Map(),
   originals: List<(Original, Disposal)> = [],
   problems: List<Text>,
   other_files: Int,
@@ -32,14 +32,14 @@ pub fn Outcome.needs_attention(self) -> Bool {
   not @problems.is_empty() or @months.any((_, month) => month.state is :conflicted(_))
 }
 
-fn summarize(plan: Plan) -> Month {
+fn summarize(plan: Plan) -> MonthOutcome {
   state: State = match plan.decision {
     :close(entries, correction) => :closed(resolution.totals(entries), correction)
     :wait => :open
     :hold(conflicts) => :conflicted(conflicts)
   }
 
-  Month { half_hours: plan.half_hours, readiness: plan.readiness, state }
+  MonthOutcome { half_hours: plan.half_hours, readiness: plan.readiness, state }
 }
 
 // Returns the outcome so far, and the originals that are still to be cleared. A month that fails
@@ -47,7 +47,7 @@ fn summarize(plan: Plan) -> Month {
 fn settle_months(
   deliveries: io.Folder,
   chosen: Choice,
-  settle: fn(MeterMonth, [Row]) -> Month fails io.Error | archive.Damaged,
+  settle: fn(MeterMonth, [Row]) -> MonthOutcome fails io.Error | archive.Damaged,
 ) -> (Outcome, List<Original>) {
   inbox.Contents { originals, rows, problems, other_files } = inbox.scan(deliveries, chosen)
   var outcome = Outcome { problems: problems.keys(), other_files }
@@ -88,7 +88,8 @@ fn Outcome.dispose_of(
   match clearance {
     :removed => :replaced
     :may_be_uploading => :may_be_uploading
-    :changed => :unremovable("it has changed since it was read, or is still being written")
+    :open_for_writing | :changed =>
+      :unremovable("it has changed since it was read, or is still being written")
   }
 }
 

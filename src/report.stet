@@ -3,7 +3,7 @@ import io
 import printf
 import ./archive
 import ./calendar { Readiness }
-import ./compaction { Disposal, Month, Outcome }
+import ./compaction { Disposal, MonthOutcome, Outcome }
 import ./correction { Change, Correction }
 import ./coverage { Gap }
 import ./readings { MeterMonth, Row }
@@ -35,7 +35,7 @@ fn coverage_text(key: MeterMonth, half_hours: Int) -> Text {
   "{half_hours.with_commas()} of {calendar.half_hours_in(key.month).with_commas()} half hours"
 }
 
-fn heading(key: MeterMonth, month: Month, style: Style) -> Text {
+fn heading(key: MeterMonth, month: MonthOutcome, style: Style) -> Text {
   closed = if style.is_preview { "would close" } else { "closed" }
   verdict = match month.state {
     :closed(_, _) => "{closed}, {readiness_text(month.readiness)}"
@@ -86,7 +86,7 @@ fn original_text(name: Str, disposal: Disposal) -> Text {
   }
 }
 
-fn details(key: MeterMonth, month: Month, style: Style) -> List<Text> {
+fn details(key: MeterMonth, month: MonthOutcome, style: Style) -> List<Text> {
   match month.state {
     :closed(totals, correction) => [
       "monthly file  {archive.monthly_name(key)}",
