@@ -12,6 +12,16 @@ pub Damaged is Shown {
   fn text(self) -> Text { "{@path}: {@problem}" }
 }
 
+// Words the failure to read or save a month, which is passed as `() => fail failure`.
+pub fn failure_text(raise: fn() -> Text fails Damaged | io.Error) -> Text {
+  raise() catch failure {
+    match failure {
+      Damaged(e) => e.text()
+      io.Error(e) => e.unquoted()
+    }
+  }
+}
+
 const misread = "it didn't read back as it was written"
 const unfaithful_replacement = "its replacement wouldn't read back"
 

@@ -53,11 +53,7 @@ fn settle_months(
   var outcome = Outcome { problems: problems.keys(), other_files }
   for key in rows.keys().sorted() {
     outcome.months[key] = settle(key, rows[key]) catch failure {
-      reason = match failure {
-        archive.Damaged(e) => e.text()
-        io.Error(e) => e.unquoted()
-      }
-
+      reason = archive.failure_text(() => fail failure)
       outcome.problems.push("{key.meter} {key.month} can't be closed: {reason}")
       continue
     }

@@ -1,15 +1,21 @@
 // Meter readings, and the CSV format that deliveries and monthly files share.
 import csv
+import json
 import time { YearMonth }
 import ./calendar { HalfHour }
 
 const meter_characters = ascii_set_where(c => c is 'a'..='z' | 'A'..='Z' | '0'..='9' | '-' | '_')
 
-// A file's name can have 255 bytes, and the longest that's made from an id is .ID.csv.draft.
-const max_meter_size = 244
+// A meter's id becomes a file's name, so it has only characters that are safe there. A name can
+// have 255 bytes, and the longest that's made from an id is .ID.csv.draft.
+pub type Meter = Text
+  where 1 <= it.size <= 244 and it.bytes.all(byte => meter_characters.has(byte)),
+    "has to be 1 to 244 of A-Z, a-z, 0-9, - and _"
 
-// A meter's id becomes a file's name, so it has only characters that are safe there.
-pub type Meter = Text where is_meter_id(it), "has to be 1 to 244 of A-Z, a-z, 0-9, - and _"
+// Meter's message, for a delivery's error. A `where` can't take its message from a constant, and
+// only a reader can get at it, so one is given an empty id as the program is built.
+const meter_rule: Text = json.decode<Meter>(`""`) catch e { "{e.reason}" }
+
 pub type Count = Int where it >= 0
 
 pub data Reading { meter: Meter, start: HalfHour, revision: Count, wh: Count }
@@ -38,10 +44,6 @@ pub Malformed is Shown {
 }
 
 pub const columns: List<Text> = ["meter", "start", "revision", "wh"]
-
-fn is_meter_id(text: Str) -> Bool {
-  1 <= text.size <= max_meter_size and text.bytes.all(byte => meter_characters.has(byte))
-}
 
 // Claims say which month a reading belongs to by this, and not by the code that sorts the rows.
 pub spec fn belongs_to(reading: Reading, key: MeterMonth) -> Bool {
@@ -78,10 +80,7 @@ pub fn Reading.parse(cells: [Text], line: Size) -> Reading {
       and cells[3].parse_digits(10) == result.wh
   }
 
-  meter = Meter.of(cells[0]) else fail Malformed {
-    line,
-    problem: "meter has to be 1 to {max_meter_size} of A-Z, a-z, 0-9, - and _",
-  }
+  meter = Meter.of(cells[0]) else fail Malformed { line, problem: "meter {meter_rule}" }
 
   start = HalfHour.parse(cells[1]) else fail Malformed {
     line,

@@ -39,7 +39,7 @@ test "a byte-order mark, CR LF, quotes and blank lines are accepted" {
 
 test "one bad row refuses the whole delivery, and is named" {
   (row, problem) = each(
-    ("../a,2026-11-01T00:00:00+09:00,1,5", "meter has to be"),
+    ("../a,2026-11-01T00:00:00+09:00,1,5", "meter has to be 1 to 244 of A-Z, a-z, 0-9, - and _"),
     (",2026-11-01T00:00:00+09:00,1,5", "meter has to be"),
     ("a,2026-11-01T00:10:00+09:00,1,5", "start has to be"),
     ("a,2026-11-01T00:00:00+09:00,,5", "revision has to be"),

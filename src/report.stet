@@ -31,19 +31,19 @@ fn held_text(conflicts: [Conflict]) -> Text {
   "held open by {conflicts.size.with_noun("conflict")}"
 }
 
-fn coverage_text(key: MeterMonth, half_hours: Int) -> Text {
-  "{half_hours.with_commas()} of {calendar.half_hours_in(key.month).with_commas()} half hours"
+// A month's first line, in a report or a statement.
+fn heading(key: MeterMonth, verdict: Str, half_hours: Int) -> Text {
+  coverage = "{half_hours.with_commas()} of {calendar.half_hours_in(key.month).with_commas()}"
+  "{key.meter} {key.month}: {verdict} ({coverage} half hours)"
 }
 
-fn heading(key: MeterMonth, month: MonthOutcome, style: Style) -> Text {
+fn month_verdict(month: MonthOutcome, style: Style) -> Text {
   closed = if style.is_preview { "would close" } else { "closed" }
-  verdict = match month.state {
+  match month.state {
     :closed(_, _) => "{closed}, {readiness_text(month.readiness)}"
     :open => "open, {readiness_text(month.readiness)}"
     :conflicted(conflicts) => held_text(conflicts)
   }
-
-  "{key.meter} {key.month}: {verdict} ({coverage_text(key, month.half_hours)})"
 }
 
 fn wh_text(wh: i128) -> Text { "{wh.text().with_commas()} Wh" }
@@ -133,7 +133,7 @@ fn summary(outcome: Outcome, style: Style) -> List<Text> {
 pub fn write(outcome: Outcome, style: Style, add: fn([u8]) fails io.Error) {
   originals = original_texts(outcome)
   for key, month in outcome.months {
-    add(line(heading(key, month, style)))
+    add(line(heading(key, month_verdict(month, style), month.half_hours)))
     for text in details(key, month, style) { add(line("  {text}")) }
     if style.is_brief or month.state is not :closed(_, _) { continue }
     for text in originals.get(key) else [] { add(line("  {text}")) }
@@ -142,16 +142,14 @@ pub fn write(outcome: Outcome, style: Style, add: fn([u8]) fails io.Error) {
   for text in summary(outcome, style) { add(line(text)) }
 }
 
-fn review_heading(key: MeterMonth, review: Review) -> Text {
-  verdict = match review.state {
+fn review_verdict(review: Review) -> Text {
+  match review.state {
     :conflicted(conflicts) => held_text(conflicts)
     :silent => "silent"
     :not_closed(wh) => "not closed, {wh_text(wh)} so far"
     :correction_waiting(_) => "correction waiting"
     :ready(wh) => "ready to bill, {wh_text(wh)}"
   }
-
-  "{key.meter} {key.month}: {verdict} ({coverage_text(key, review.half_hours)})"
 }
 
 fn gap_text(gap: Gap) -> Text {
@@ -175,7 +173,8 @@ pub fn write_statement(statement: Statement, style: Style, add: fn([u8]) fails i
       continue
     }
 
-    add(line(review_heading(MeterMonth { month: statement.month, meter }, review)))
+    key = MeterMonth { month: statement.month, meter }
+    add(line(heading(key, review_verdict(review), review.half_hours)))
     for text in review_details(review, style) { add(line("  {text}")) }
   }
 

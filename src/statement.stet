@@ -201,11 +201,7 @@ pub fn prepare(
 
     key = MeterMonth { month, meter }
     statement.meters[meter] = review_meter(contents, monthly_files, key, today) catch failure {
-      reason = match failure {
-        archive.Damaged(e) => e.text()
-        io.Error(e) => e.unquoted()
-      }
-
+      reason = archive.failure_text(() => fail failure)
       statement.problems.push("{meter} {month} can't be billed: {reason}")
       none
     }
