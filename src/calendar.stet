@@ -70,12 +70,11 @@ pub data Schedule { today: Date, wait_days: Size }
 pub fn Schedule.readiness(self, month: YearMonth, half_hours: Int, has_closed: Bool) -> Readiness {
   spec days_past = @today.day_number() - month.last_day().day_number()
   spec is_full = half_hours == 48 * time.days_in_month(month.year, month.month)
+
+  // Whatever was delivered, a month doesn't first close while it can still produce energy.
   claim (result is :complete) == (days_past > 0 and is_full)
   claim (result is :waited_out) == (days_past > @wait_days and not is_full)
   claim (result is :archived) == (has_closed and result is not :complete | :waited_out)
-
-  // Whatever was delivered, a month doesn't first close while it can still produce energy.
-  claim if result is :complete | :waited_out { @today.day_number() > month.last_day().day_number() }
 
   days_since_end = time.days_between(month.last_day(), @today)
   if days_since_end > 0 and half_hours == half_hours_in(month) { return :complete }

@@ -51,11 +51,10 @@ pub fn plan_month(key: MeterMonth, ledger: [Entry], delivered: [Row], schedule: 
   claim result.readiness
     == schedule.readiness(key.month, result.half_hours, not recorded.is_empty())
   claim (result.decision is :hold(_)) == resolution.has_conflict(merged)
-  spec may_close = result.readiness is :complete | :waited_out or not recorded.is_empty()
-  claim (result.decision is :close(_, _)) == (may_close and not resolution.has_conflict(merged))
 
   // The bills come from the archive, so only a conflict keeps a row out of a month that's there.
-  claim if not recorded.is_empty() { result.decision is not :wait }
+  spec may_close = result.readiness is :complete | :waited_out or not recorded.is_empty()
+  claim (result.decision is :close(_, _)) == (may_close and not resolution.has_conflict(merged))
 
   // Closing a month again forgets nothing that was recorded, and invents nothing.
   claim if result.decision is :close(entries, _) {
