@@ -20,9 +20,7 @@
 
 ### Deliveries
 - A row is identified by its file's name, its line and its reading. The same file delivered again under the same name adds nothing to the ledger, and under another name its rows are repeats.
-- A delivery with any bad row, no rows or no final line ending is reported and left whole, and none of its rows count. Nor is it among the originals that the report's last line counts.
-- A bad or unreadable delivery holds no month open. So a month can close on one reading while a conflicting one is in a bad file, and once that's mended only a higher revision settles it.
-- Hidden files, folders and links, and files that aren't `.csv` are ignored. The inbox's folders are never removed.
+- A bad delivery isn't among the originals that the report's last line counts.
 - A delivery that's moved after it was read counts under its old name, so a later run records its rows as repeats if it stays. A copy, as when it's moved to another disk, is a new delivery.
 - A delivery that arrives during a run and is read by it can conflict, or be reported as still open, like any other. If it replaces one that was read, the rows of both count.
 - In a file name that isn't UTF-8, such as one in Shift JIS, each bad byte is shown as U+FFFD, and is recorded in the ledger as U+10FE00 plus the byte.
@@ -38,6 +36,7 @@
 - An original is renamed to `NAME.clearing` just before it's removed, with another `.clearing` for as long as that name is taken. One that a crash or a disk error leaves so is still a delivery. Such names are the command's own, and nothing else may deliver under one.
 - An original whose name has no room for that, as at 247 bytes or more, stays and is reported, in a preview too. Its rows count. That's so even if it may still be uploading.
 - An original that has gained or changed rows during the run stays, and is reported, unless the run had already found that it may still be uploading.
+- The inbox's folders are never removed.
 - With `--meter`, an original that stays for another meter's rows counts as left, and isn't an error.
 
 ### Refused folders
@@ -45,7 +44,7 @@
 - A run that finds either folder in use by an `--apply` exits with 2 at once, and so does an `--apply` that finds a preview running.
 - An ARCHIVE that's a link to nothing counts as missing.
 - What might be a ledger in INBOX, but can't be read, stops the run with exit code 2. So does an unreadable `ledgers` or `ledgers/YYYY-MM` there, or one of these that's moved just as it's searched.
-- A link in INBOX is never taken for a ledger or its folder, so it doesn't make INBOX look like an archive.
+- A link in INBOX is never taken for a ledger or its folder.
 
 ### Statements
 - A statement shows a ledger with a header but no rows as `damaged`, though a run takes it for a month that hasn't closed.
